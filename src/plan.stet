@@ -1,0 +1,148 @@
+// The muralist's plan, and the text that he writes it in. Lengths are in millimeters, and places
+// are measured from the wall's bottom left corner.
+import codec
+
+// A kilometer is beyond any wall, and keeps every product of two lengths within an Int.
+const max_length = 1_000_000
+
+pub type Length = Int where 1 <= it <= max_length
+pub type Offset = Int where 0 <= it <= max_length
+pub type Rgb = [u8; 3]
+
+pub data Palette { first: Rgb, second: Rgb } where first != second
+
+// A door or a window.
+pub data Opening { line: Int, left: Offset, sill: Offset, width: Length, height: Length }
+
+pub data Plan {
+  width: Length,
+  height: Length,
+  cell: Length = 200,
+  pixel: Length = 2,
+  palette: Palette = Palette { first: [0x14, 0x21, 0x3d], second: [0xf4, 0xec, 0xd8] },
+  openings: List<Opening> = [],
+}
+
+// The line is none if the mistake isn't on any one line.
+pub data Mistake { line: Int?, message: Text }
+
+table Keyword | form: Str                               | may_repeat: Bool {
+  wall        | "wall WIDTH HEIGHT"                     | false
+  cell        | "cell SIDE"                             | false
+  pixel       | "pixel SIDE"                            | false
+  colors      | "colors #RRGGBB #RRGGBB"                | false
+  door        | "door left X width W height H"          | true
+  window      | "window left X sill Y width W height H" | true
+}
+
+// A line of the plan that has the right words for its keyword. The values are those that stand
+// where the keyword's form has capitals.
+type Line { number: Int, keyword: Keyword, values: List<Text> }
+
+pub fn parse(text: Str) -> Plan {
+  var lines = List<Line>(), seen = Set<Keyword>()
+  for index, whole in text.trim_prefix("\u{feff}").lines() {
+    (content, _) = whole.cut_text("//")
+    if content.is_blank() { continue }
+    line = Line.read(index + 1, content.words().list())
+    if seen.has(line.keyword) and not line.keyword.may_repeat {
+      fail line.mistake("there's already a line for {line.keyword.name}")
+    }
+
+    seen.add(line.keyword)
+    lines.push(line)
+  }
+
+  wall = lines.first_where(line => line.keyword == :wall)
+    else fail Mistake { line: none, message: "the plan needs a line: {Keyword.wall.form}" }
+  var plan = Plan { width: wall.length(0), height: wall.length(1) }
+  for line in lines { plan.apply(line) }
+  plan.check_sizes()
+  plan
+}
+
+fn Plan.apply(edit self, line: Line) {
+  match line.keyword {
+    :wall => {}
+    :cell => @cell = line.length(0)
+    :pixel => @pixel = line.length(0)
+    :colors => @palette = line.palette()
+    :door => @add_opening(Opening {
+      line: line.number,
+      left: line.offset(0),
+      sill: 0,
+      width: line.length(1),
+      height: line.length(2),
+    })
+    :window => @add_opening(Opening {
+      line: line.number,
+      left: line.offset(0),
+      sill: line.offset(1),
+      width: line.length(2),
+      height: line.length(3),
+    })
+  }
+}
+
+fn Plan.add_opening(edit self, opening: Opening) {
+  if opening.left + opening.width > @width or opening.sill + opening.height > @height {
+    fail Mistake { line: opening.line, message: "it doesn't fit in the wall" }
+  }
+
+  @openings.push(opening)
+}
+
+fn Plan.check_sizes(self) {
+  if @pixel > min(@width, @height) {
+    fail Mistake { line: none, message: "the wall is smaller than a pixel" }
+  }
+}
+
+fn Line.read(number: Int, words: [Str]) -> Line {
+  keyword = Keyword.from_name(words[0]) else {
+    known = Keyword.all.map(each => each.name).join(", ")
+    fail Mistake { line: number, message: "'{words[0]}' isn't one of: {known}" }
+  }
+
+  form = keyword.form.words().list()
+  wrong_form = Mistake { line: number, message: "expected: {keyword.form}" }
+  if words.size != form.size { fail wrong_form }
+  var values = List<Text>()
+  for at, expected in form {
+    if expected != expected.lower_ascii() {
+      values.push(words[at])
+    } else if words[at] != expected {
+      fail wrong_form
+    }
+  }
+
+  Line { number, keyword, values }
+}
+
+fn Line.mistake(self, message: Str) -> Mistake { Mistake { line: @number, message } }
+
+fn Line.whole_number(self, at: Size, low: Int, high: Int) -> Int {
+  claim if succeeds { low <= result <= high }
+
+  if @values[at].to_int() is some(number) and low <= number <= high { return number }
+  fail @mistake("'{@values[at]}' isn't a whole number from {low} to {high}")
+}
+
+fn Line.length(self, at: Size) -> Length { @whole_number(at, 1, max_length) }
+fn Line.offset(self, at: Size) -> Offset { @whole_number(at, 0, max_length) }
+
+fn Line.color(self, at: Size) -> Rgb {
+  if @values[at].strip_prefix("#") is some(digits)
+      and codec.from_hex(digits) is some([red, green, blue]) {
+    return [red, green, blue]
+  }
+
+  fail @mistake("'{@values[at]}' isn't a color such as #14213d")
+}
+
+fn Line.palette(self) -> Palette {
+  first = @color(0)
+  second = @color(1)
+  if first == second { fail @mistake("the two colors have to differ") }
+  Palette { first, second }
+}

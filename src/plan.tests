@@ -1,0 +1,65 @@
+fn refusal(text: Str) -> Text {
+  _ = parse(text) catch Mistake(mistake) {
+    return if mistake.line is some(line) { "{line}: {mistake.message}" } else { mistake.message }
+  }
+
+  "accepted"
+}
+
+test "a wall is all that a plan needs" {
+  expect parse("wall 600 300") == Plan { width: 600, height: 300 }
+}
+
+test "reads settings and openings in any order, past comments and blank lines" {
+  plan = parse("""
+    // The stairwell
+    door left 0 width 90 height 200
+    cell 50  // a hand's width
+
+    wall 600 300
+    pixel 1
+    colors #FF0000 #0000ff
+    window left 500 sill 100 width 100 height 200
+    """)
+  expect plan == Plan {
+    width: 600,
+    height: 300,
+    cell: 50,
+    pixel: 1,
+    palette: Palette { first: [255, 0, 0], second: [0, 0, 255] },
+    openings: [
+      Opening { line: 2, left: 0, sill: 0, width: 90, height: 200 },
+      Opening { line: 8, left: 500, sill: 100, width: 100, height: 200 },
+    ],
+  }
+}
+
+test "reads a file that was saved on Windows" {
+  expect parse("\u{feff}wall 600 300\r\ncell 50\r\n").cell == 50
+}
+
+test "says what's wrong, and on which line" {
+  expect refusal("") == "the plan needs a line: wall WIDTH HEIGHT"
+  expect refusal("wall 600") == "1: expected: wall WIDTH HEIGHT"
+  expect refusal("wall 600 0") == "1: '0' isn't a whole number from 1 to 1000000"
+  expect refusal("wall 6.5 3") == "1: '6.5' isn't a whole number from 1 to 1000000"
+  expect refusal("wall 1 1") == "the wall is smaller than a pixel"
+  expect refusal("wall 600 300\n\nwall 1 1") == "3: there's already a line for wall"
+  expect refusal("wall 600 300\nroof 1").starts_with("2: 'roof' isn't one of: wall, cell, ")
+  expect refusal("wall 600 300\ndoor left 1 height 2 width 3")
+    == "2: expected: door left X width W height H"
+  expect refusal("wall 600 300\ncolors red #000000") == "2: 'red' isn't a color such as #14213d"
+}
+
+test "an opening has to be inside the wall" {
+  opening = each("door left 501 width 100 height 9", "window left 0 sill 1 width 9 height 300")
+  expect refusal("wall 600 300\n{opening}") == "2: it doesn't fit in the wall"
+}
+
+test "one color spelled two ways is refused" {
+  expect refusal("wall 600 300\ncolors #abcdef #ABCDEF") == "2: the two colors have to differ"
+}
+
+test "any text is accepted or refused, without a panic" (text: Text) {
+  _ = refusal("wall 600 300\n{text}")
+}

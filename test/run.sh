@@ -1,0 +1,7 @@
+#!/bin/sh
+# Tries the built program, $PROGRAM, in an empty folder.
+set -eu
+
+echo 'wall 600 300' > plan
+"$PROGRAM" plan | grep -q 'Wall: 600 x 300 mm'
+"$PROGRAM" --help | grep -q usage
