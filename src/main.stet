@@ -1,12 +1,16 @@
 import cli
 import io
 import system
-import ./plan { Mistake, Plan }
+import ./picture
+import ./plan { Mistake }
+import ./ppm
+import ./report
+import ./tracing
 
-// Checks the plan of a checkerboard mural.
-data Options { plan: cli.File }
+// Designs the checkerboard mural that PLAN describes, and saves it in FOLDER.
+data Options { plan: cli.File, folder: cli.File }
 
-Options is cli.Cli { plan as "PLAN" }
+Options is cli.Cli { plan as "PLAN", folder as "FOLDER" }
 
 fn report_error(exit_code: u8, message: Str) -> u8 {
   io.report(exit_code, "mural: {system.unquoted_line(message)}")
@@ -20,6 +24,15 @@ fn main() -> u8 {
     return report_error(1, "{place}{mistake.message}")
   }
 
-  Console.print("Wall: {asked.width} x {asked.height} mm")
+  design = picture.paint_wall(asked, tracing.trace(asked))
+  folder = options.folder.path()
+  {
+    io.make_folders(folder)
+    io.save_with("{folder}/design.ppm", add => ppm.write(design, asked.palette, add))
+    io.write_stdout(report.describe(asked, design))
+  } catch e {
+    return report_error(3, "{e}")
+  }
+
   0
 }

@@ -1,6 +1,8 @@
 // The muralist's plan, and the text that he writes it in. Lengths are in millimeters, and places
 // are measured from the wall's bottom left corner.
 import codec
+import ./board { Paint, Point }
+import ./rect { Rect }
 
 // A kilometer is beyond any wall, and keeps every product of two lengths within an Int.
 const max_length = 1_000_000
@@ -10,6 +12,23 @@ pub type Offset = Int where 0 <= it <= max_length
 pub type Rgb = [u8; 3]
 
 pub data Palette { first: Rgb, second: Rgb } where first != second
+
+// Doors and windows are drawn in a gray that can't be mistaken for either paint.
+pub fn Palette.color_of(self, paint: Paint) -> Rgb {
+  match paint {
+    :first => @first
+    :second => @second
+    :bare => {
+      grays: List<Rgb> = [[0x90; 3], [0xd0; 3], [0x40; 3]]
+      grays.first_where(gray => looks_different(gray, @first) and looks_different(gray, @second))
+        else panic("no color is close to two of the grays")
+    }
+  }
+}
+
+fn looks_different(a: Rgb, b: Rgb) -> Bool {
+  [0, 1, 2].any(channel => (Int(a[channel]) - Int(b[channel])).abs() >= 0x20)
+}
 
 // A door or a window.
 pub data Opening { line: Int, left: Offset, sill: Offset, width: Length, height: Length }
@@ -21,6 +40,28 @@ pub data Plan {
   pixel: Length = 2,
   palette: Palette = Palette { first: [0x14, 0x21, 0x3d], second: [0xf4, 0xec, 0xd8] },
   openings: List<Opening> = [],
+}
+
+// Returns how many pixels have their centers less than this far from the wall's edge. A pixel
+// belongs to whatever its center is in.
+pub fn Plan.pixels_before(self, distance: Size) -> Size {
+  (2 * distance + @pixel - 1) / (2 * @pixel)
+}
+
+pub fn Plan.columns(self) -> Size { @pixels_before(@width) }
+pub fn Plan.rows(self) -> Size { @pixels_before(@height) }
+
+pub fn Plan.center_of(self, x: Int, y: Int) -> Point {
+  Point { x: (F64(x) + 0.5) * F64(@pixel), y: (F64(y) + 0.5) * F64(@pixel) }
+}
+
+pub fn Plan.pixels_in(self, opening: Opening) -> Rect {
+  Rect {
+    left: @pixels_before(opening.left),
+    right: @pixels_before(opening.left + opening.width),
+    bottom: @pixels_before(opening.sill),
+    top: @pixels_before(opening.sill + opening.height),
+  }
 }
 
 // The line is none if the mistake isn't on any one line.

@@ -63,3 +63,9 @@ test "one color spelled two ways is refused" {
 test "any text is accepted or refused, without a panic" (text: Text) {
   _ = refusal("wall 600 300\n{text}")
 }
+
+test "an opening never has a paint's color" (palette: Palette) {
+  expect palette.color_of(:bare) != palette.first and palette.color_of(:bare) != palette.second
+}
+
+expect Palette { first: [0x90; 3], second: [0xc0; 3] }.color_of(:bare) == [0x40; 3]

@@ -3,5 +3,7 @@
 set -eu
 
 echo 'wall 600 300' > plan
-"$PROGRAM" plan | grep -q 'Wall: 600 x 300 mm'
+"$PROGRAM" plan out > printed
+grep -q 'Wall: 600 x 300 mm' printed
+test -s out/design.ppm
 "$PROGRAM" --help | grep -q usage
