@@ -1,5 +1,6 @@
 import ./board { Paint }
 import ./picture { Picture }
+import ./warps { Kind }
 
 // Builds a picture from lines such as "#.o", the top one first.
 pub fn sketch(lines: [Str]) -> Picture {
@@ -11,4 +12,15 @@ table paint_of_mark(mark: u8) -> Paint {
   '#'  => :first
   '.'  => :second
   else => :bare
+}
+
+pub type AnyKind = swell | pinch | twist | ring
+
+pub fn AnyKind.of_width(self, width: Int) -> Kind {
+  match self {
+    :swell => :swell
+    :pinch => :pinch
+    :twist => :twist
+    :ring => :ring(width)
+  }
 }

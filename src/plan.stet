@@ -3,6 +3,7 @@
 import codec
 import ./board { Paint, Point }
 import ./rect { Rect }
+import ./warps { Kind, Warp, max_strength }
 
 // A kilometer is beyond any wall, and keeps every product of two lengths within an Int.
 const max_length = 1_000_000
@@ -40,6 +41,7 @@ pub data Plan {
   pixel: Length = 2,
   palette: Palette = Palette { first: [0x14, 0x21, 0x3d], second: [0xf4, 0xec, 0xd8] },
   openings: List<Opening> = [],
+  warps: List<Warp> = [],
 }
 
 // Returns how many pixels have their centers less than this far from the wall's edge. A pixel
@@ -67,13 +69,17 @@ pub fn Plan.pixels_in(self, opening: Opening) -> Rect {
 // The line is none if the mistake isn't on any one line.
 pub data Mistake { line: Int?, message: Text }
 
-table Keyword | form: Str                               | may_repeat: Bool {
-  wall        | "wall WIDTH HEIGHT"                     | false
-  cell        | "cell SIDE"                             | false
-  pixel       | "pixel SIDE"                            | false
-  colors      | "colors #RRGGBB #RRGGBB"                | false
-  door        | "door left X width W height H"          | true
-  window      | "window left X sill Y width W height H" | true
+table Keyword | form: Str                                       | may_repeat: Bool {
+  wall        | "wall WIDTH HEIGHT"                             | false
+  cell        | "cell SIDE"                                     | false
+  pixel       | "pixel SIDE"                                    | false
+  colors      | "colors #RRGGBB #RRGGBB"                        | false
+  door        | "door left X width W height H"                  | true
+  window      | "window left X sill Y width W height H"         | true
+  swell       | "swell at X Y radius R strength PERCENT"        | true
+  pinch       | "pinch at X Y radius R strength PERCENT"        | true
+  ring        | "ring at X Y radius R width W strength PERCENT" | true
+  twist       | "twist at X Y radius R degrees ANGLE"           | true
 }
 
 // A line of the plan that has the right words for its keyword. The values are those that stand
@@ -122,6 +128,14 @@ fn Plan.apply(edit self, line: Line) {
       width: line.length(2),
       height: line.length(3),
     })
+    :swell => @warps.push(line.warp(:swell))
+    :pinch => @warps.push(line.warp(:pinch))
+    :twist => @warps.push(line.warp(:twist))
+    :ring => {
+      width = line.length(3)
+      if width > 2 * line.length(2) { fail line.mistake("its width is over twice its radius") }
+      @warps.push(line.warp(:ring(width)))
+    }
   }
 }
 
@@ -171,6 +185,19 @@ fn Line.whole_number(self, at: Size, low: Int, high: Int) -> Int {
 
 fn Line.length(self, at: Size) -> Length { @whole_number(at, 1, max_length) }
 fn Line.offset(self, at: Size) -> Offset { @whole_number(at, 0, max_length) }
+
+// A warp's center may be off the wall.
+fn Line.warp(self, kind: Kind) -> Warp {
+  weakest = if kind == :twist { -max_strength } else { 0 }
+  Warp {
+    line: @number,
+    kind,
+    x: @whole_number(0, -max_length, max_length),
+    y: @whole_number(1, -max_length, max_length),
+    radius: @length(2),
+    strength: @whole_number(@values.size - 1, weakest, max_strength),
+  }
+}
 
 fn Line.color(self, at: Size) -> Rgb {
   if @values[at].strip_prefix("#") is some(digits)

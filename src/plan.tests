@@ -34,6 +34,29 @@ test "reads settings and openings in any order, past comments and blank lines" {
   }
 }
 
+test "reads the warps in order" {
+  plan = parse("""
+    wall 600 300
+    twist at -10 20 radius 30 degrees -720
+    swell at 1 2 radius 3 strength 4
+    ring at 1 2 radius 3 width 6 strength 150
+    pinch at 5 6 radius 7 strength 0
+    """)
+  expect plan.warps == [
+    Warp { line: 2, kind: :twist, x: -10, y: 20, radius: 30, strength: -720 },
+    Warp { line: 3, kind: :swell, x: 1, y: 2, radius: 3, strength: 4 },
+    Warp { line: 4, kind: :ring(6), x: 1, y: 2, radius: 3, strength: 150 },
+    Warp { line: 5, kind: :pinch, x: 5, y: 6, radius: 7, strength: 0 },
+  ]
+}
+
+test "refuses a warp that makes no sense" {
+  expect refusal("wall 600 300\nswell at 1 2 radius 3 strength -4")
+    == "2: '-4' isn't a whole number from 0 to 10000"
+  expect refusal("wall 600 300\nring at 1 2 radius 3 width 7 strength 50")
+    == "2: its width is over twice its radius"
+}
+
 test "reads a file that was saved on Windows" {
   expect parse("\u{feff}wall 600 300\r\ncell 50\r\n").cell == 50
 }

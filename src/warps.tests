@@ -1,0 +1,45 @@
+import ./helpers { AnyKind }
+
+fn warp(kind: Kind, strength: Strength) -> Warp {
+  Warp { line: 1, kind, x: 1000, y: 500, radius: 100, strength }
+}
+
+// Returns whether the warps take the first offset from the center back to the second.
+fn came_from(warps: [Warp], now: (F64, F64), before: (F64, F64)) -> Bool {
+  source = trace_back(warps, Point { x: 1000.0 + now.0, y: 500.0 + now.1 })
+  (source - Point { x: 1000.0 + before.0, y: 500.0 + before.1 }).length() < 1e-9
+}
+
+test "a swell pushes the board out, and a pinch draws it in" {
+  expect came_from([warp(:swell, 50)], (61.5, 0.0), (38.6296875, 0.0))
+  expect came_from([warp(:pinch, 40)], (0.0, -50.0), (0.0, -65.0))
+}
+
+test "a ring spreads the board to both sides of its circle, and leaves its hole alone" {
+  ring = [warp(:ring(40), 50)]
+  expect came_from(ring, (100.0, 0.0), (100.0, 0.0))
+  expect came_from(ring, (112.3, 0.0), (107.7259375, 0.0))
+  expect came_from(ring, (87.7, 0.0), (92.2740625, 0.0))
+  expect came_from(ring, (79.0, 0.0), (79.0, 0.0))
+}
+
+test "a twist turns counterclockwise" {
+  expect came_from([warp(:twist, 160)], (0.0, 50.0), (50.0, 0.0))
+  expect came_from([warp(:twist, -160)], (0.0, 50.0), (-50.0, 0.0))
+}
+
+test "a later warp acts on what the earlier ones made" {
+  pinch = warp(:pinch, 40)
+  twist = Warp { ..warp(:twist, 160), x: 1050, y: 550 }
+  expect came_from([pinch, twist], (50.0, 0.0), (0.0, 65.0))
+  expect not came_from([twist, pinch], (50.0, 0.0), (0.0, 65.0))
+}
+
+test "no warp tears at its rim, or moves its own center" (kind: AnyKind, strength: u8) {
+  warps = [warp(kind.of_width(200), strength)]
+  rim = if kind == :ring { 200.0 } else { 100.0 }
+  inside = Point { x: 1000.0 + rim - 1e-9, y: 500.0 }
+  expect (trace_back(warps, inside) - inside).length() < 0.01
+  expect came_from(warps, (rim, 0.0), (rim, 0.0))
+  expect came_from(warps, (0.0, 0.0), (0.0, 0.0))
+}
