@@ -5,6 +5,7 @@ import ./picture
 import ./plan { Mistake }
 import ./ppm
 import ./report
+import ./survey
 import ./tracing
 
 // Designs the checkerboard mural that PLAN describes, and saves it in FOLDER.
@@ -24,12 +25,13 @@ fn main() -> u8 {
     return report_error(1, "{place}{mistake.message}")
   }
 
-  design = picture.paint_wall(asked, tracing.trace(asked))
+  traced = tracing.trace(asked)
+  design = picture.paint_wall(asked, traced)
   folder = options.folder.path()
   {
     io.make_folders(folder)
     io.save_with("{folder}/design.ppm", add => ppm.write(design, asked.palette, add))
-    io.write_stdout(report.describe(asked, design))
+    io.write_stdout(report.describe(asked, survey.measure(asked, traced), design))
   } catch e {
     return report_error(3, "{e}")
   }

@@ -11,6 +11,7 @@ test "saves the design, and prints the area of each color" with scenarios {
     expect run_command("plan out") == CommandResult {
       stdout: """
         Wall: 600 x 400 mm, in 120 x 80 pixels
+        Cells: 6, from 195 to 195 mm wide, of which edges cut 1
 
         Areas:
           #14213d      0.100 m2 (4,000 pixels)

@@ -21,9 +21,9 @@ pub fn paint_wall(plan: Plan, traced: Tracing) -> Picture {
 
 fn paint_row(plan: Plan, traced: Tracing, y: Int) -> List<Paint> {
   var row = List.filled(plan.columns(), Paint.bare)
-  for run in traced.rows[y] {
+  for run in traced.rows[traced.margin + y] {
     paint = run.cell.paint()
-    for x in run.start..run.end { row[x] = paint }
+    for x in max(run.start, 0)..min(run.end, row.size) { row[x] = paint }
   }
 
   for opening in plan.openings {

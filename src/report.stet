@@ -3,13 +3,22 @@ import codec
 import ./board { Paint }
 import ./picture { Picture }
 import ./plan { Plan }
+import ./survey { Measured }
 
-pub fn describe(plan: Plan, design: Picture) -> Text {
+pub fn describe(plan: Plan, cells: [Measured], design: Picture) -> Text {
   """
     Wall: {plan.width} x {plan.height} mm, in {design.width} x {design.height()} pixels
+    {cell_summary(cells)}
 
     {areas(plan, design)}
     """
+}
+
+fn cell_summary(cells: [Measured]) -> Text {
+  widths = cells.map(each => each.width)
+  (some(narrowest), some(widest)) = (widths.min(), widths.max()) else return "Cells: none"
+  cut = cells.count(each => each.is_cut)
+  "Cells: {cells.size}, from {narrowest} to {widest} mm wide, of which edges cut {cut}"
 }
 
 fn areas(plan: Plan, design: Picture) -> Text {

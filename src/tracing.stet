@@ -7,16 +7,19 @@ import ./warps
 // The pixels of one row from `start` up to `end`, which all show the same cell.
 pub data Run { start: Int, end: Int, cell: Cell }
 
-// The rows go up from the floor, and each has its runs from left to right, with no gaps.
-pub data Tracing { rows: List<List<Run>> }
+// This covers the wall and `margin` more pixels all around, so that a cell at the wall's edge can
+// be measured whole. The rows go upward, and each has its runs from left to right, with no gaps.
+pub data Tracing { margin: Size, rows: List<List<Run>> }
 
 pub fn trace(plan: Plan) -> Tracing {
-  Tracing { rows: parallel.filled_by(plan.rows(), y => trace_row(plan, y)) }
+  margin = plan.cell.ceil_div(plan.pixel)
+  rows = parallel.filled_by(plan.rows() + 2 * margin, row => trace_row(plan, row - margin, margin))
+  Tracing { margin, rows }
 }
 
-fn trace_row(plan: Plan, y: Int) -> List<Run> {
+fn trace_row(plan: Plan, y: Int, margin: Int) -> List<Run> {
   var runs = List<Run>()
-  for x in 0..plan.columns() {
+  for x in -margin..plan.columns() + margin {
     cell = board.cell_at(warps.trace_back(plan.warps, plan.center_of(x, y)), plan.cell)
     if edit runs.last() is some(run) and run.cell == cell {
       run.end = x + 1

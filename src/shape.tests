@@ -1,0 +1,53 @@
+fn shape_of(size: Int, has: fn(Int, Int) -> Bool) -> Shape {
+  var shape = Shape { bottom: 0 }
+  for y in 0..size {
+    var start = 0
+    for x in 0..=size {
+      if x < size and has(x, y) { continue }
+      if start < x { shape.add(y, Span { start, end: x }) }
+      start = x + 1
+    }
+  }
+
+  shape
+}
+
+// Tries every brush at every pixel.
+fn plain_width(size: Int, has: fn(Int, Int) -> Bool) -> Int {
+  var widest = 0
+  for diameter in 1..=size by 2 {
+    half = diameter / 2
+    for y in half..size - half {
+      for x in half..size - half {
+        var fits = true
+        for dy in -half..=half {
+          for dx in -half..=half {
+            is_under_brush = 4 * (dx * dx + dy * dy) <= diameter * diameter
+            if is_under_brush and not has(x + dx, y + dy) { fits = false }
+          }
+        }
+
+        if fits { widest = diameter }
+      }
+    }
+  }
+
+  widest
+}
+
+test "a square is as wide as its side, rounded down to an odd number" {
+  expect [1, 2, 3, 10, 11].map(side => shape_of(side, (_, _) => true).width()) == [1, 1, 3, 9, 11]
+}
+
+test "a slanted sliver is narrow, however large its area and its box" {
+  expect shape_of(200, (x, y) => (x - y).abs() <= 4).width() == 7
+}
+
+type Coordinate = Int where 0 <= it < 13
+
+test "agrees with trying every brush everywhere" (holes: List<(Coordinate, Coordinate)>) {
+  expect shape_of(14, (x, y) => not holes.any(hole => hole.0 == x and hole.1 == y)).width()
+    == plain_width(14, (x, y) => not holes.any(hole => hole.0 == x and hole.1 == y))
+}
+
+expect shape_of(9, (x, y) => x > 3 and y != 4).middle() == (6, 5)
