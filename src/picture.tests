@@ -3,7 +3,7 @@ import ./plan
 import ./tracing
 
 fn painted(text: Str) -> Picture {
-  asked = plan.parse(text)
+  asked = plan.parse("brush 30\n{text}")
   paint_wall(asked, tracing.trace(asked))
 }
 

@@ -38,6 +38,7 @@ pub data Plan {
   width: Length,
   height: Length,
   cell: Length = 200,
+  brush: Length = 20,
   pixel: Length = 2,
   palette: Palette = Palette { first: [0x14, 0x21, 0x3d], second: [0xf4, 0xec, 0xd8] },
   openings: List<Opening> = [],
@@ -72,6 +73,7 @@ pub data Mistake { line: Int?, message: Text }
 table Keyword | form: Str                                       | may_repeat: Bool {
   wall        | "wall WIDTH HEIGHT"                             | false
   cell        | "cell SIDE"                                     | false
+  brush       | "brush WIDTH"                                   | false
   pixel       | "pixel SIDE"                                    | false
   colors      | "colors #RRGGBB #RRGGBB"                        | false
   door        | "door left X width W height H"                  | true
@@ -112,6 +114,7 @@ fn Plan.apply(edit self, line: Line) {
   match line.keyword {
     :wall => {}
     :cell => @cell = line.length(0)
+    :brush => @brush = line.length(0)
     :pixel => @pixel = line.length(0)
     :colors => @palette = line.palette()
     :door => @add_opening(Opening {
@@ -150,6 +153,19 @@ fn Plan.add_opening(edit self, opening: Opening) {
 fn Plan.check_sizes(self) {
   if @pixel > min(@width, @height) {
     fail Mistake { line: none, message: "the wall is smaller than a pixel" }
+  }
+
+  if @brush < 3 * @pixel {
+    fail Mistake { line: none, message: "a {@brush} mm brush needs to be at least 3 pixels wide" }
+  }
+
+  // Easing can do no better than the plain board. A cell's width is an odd number of pixels.
+  smallest_cell = (@brush.ceil_div(@pixel) / 2 * 2 + 1) * @pixel
+  if @cell < smallest_cell {
+    fail Mistake {
+      line: none,
+      message: "a {@brush} mm brush needs cells of at least {smallest_cell} mm",
+    }
   }
 }
 

@@ -74,6 +74,12 @@ test "says what's wrong, and on which line" {
   expect refusal("wall 600 300\ncolors red #000000") == "2: 'red' isn't a color such as #14213d"
 }
 
+test "the plain board has to suit the brush" {
+  expect refusal("wall 600 300\npixel 7") == "a 20 mm brush needs to be at least 3 pixels wide"
+  expect refusal("wall 600 300\ncell 21") == "a 20 mm brush needs cells of at least 22 mm"
+  expect refusal("wall 600 300\ncell 22") == "accepted"
+}
+
 test "an opening has to be inside the wall" {
   opening = each("door left 501 width 100 height 9", "window left 0 sill 1 width 9 height 300")
   expect refusal("wall 600 300\n{opening}") == "2: it doesn't fit in the wall"

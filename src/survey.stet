@@ -7,9 +7,9 @@ import ./shape { Shape, Span }
 import ./tracing { Run, Tracing }
 
 // `width` is the diameter of the widest brush that fits, in millimeters.
-pub data Measured { cell: Cell, shape: Shape, width: Int, is_cut: Bool }
+pub data Measured { cell: Cell, shape: Shape, width: Int, is_cut: Bool, is_folded: Bool }
 
-type Gathered { cell: Cell, shape: Shape, shown: Int = 0, hidden: Int = 0 }
+type Gathered { cell: Cell, shape: Shape, shown: Int = 0, hidden: Int = 0, is_folded: Bool = false }
 
 pub fn measure(plan: Plan, traced: Tracing) -> List<Measured> {
   var by_cell = Map<Cell, Gathered>()
@@ -23,6 +23,7 @@ pub fn measure(plan: Plan, traced: Tracing) -> List<Measured> {
       shown = paintable.sum(span => max(min(span.end, run.end) - max(span.start, run.start), 0))
       gathered.shown += shown
       gathered.hidden += run.end - run.start - shown
+      if run.is_folded { gathered.is_folded = true }
     }
   }
 
@@ -31,6 +32,7 @@ pub fn measure(plan: Plan, traced: Tracing) -> List<Measured> {
     shape: each.shape,
     width: each.shape.width() * plan.pixel,
     is_cut: each.hidden > 0,
+    is_folded: each.is_folded,
   })
 }
 

@@ -4,8 +4,9 @@ import ./board { Cell }
 import ./plan { Plan }
 import ./warps
 
-// The pixels of one row from `start` up to `end`, which all show the same cell.
-pub data Run { start: Int, end: Int, cell: Cell }
+// The pixels of one row from `start` up to `end`, which all show the same cell. It's folded if
+// any warp folds at any of them, since two folds may undo each other's mirroring.
+pub data Run { start: Int, end: Int, cell: Cell, is_folded: Bool = false }
 
 // This covers the wall and `margin` more pixels all around, so that a cell at the wall's edge can
 // be measured whole. The rows go upward, and each has its runs from left to right, with no gaps.
@@ -20,11 +21,17 @@ pub fn trace(plan: Plan) -> Tracing {
 fn trace_row(plan: Plan, y: Int, margin: Int) -> List<Run> {
   var runs = List<Run>()
   for x in -margin..plan.columns() + margin {
-    cell = board.cell_at(warps.trace_back(plan.warps, plan.center_of(x, y)), plan.cell)
+    var is_folded = false
+    source = warps.trace_back(plan.warps, plan.center_of(x, y), (_, effect) => {
+      if effect.is_folded { is_folded = true }
+    })
+
+    cell = board.cell_at(source, plan.cell)
     if edit runs.last() is some(run) and run.cell == cell {
       run.end = x + 1
+      if is_folded { run.is_folded = true }
     } else {
-      runs.push(Run { start: x, end: x + 1, cell })
+      runs.push(Run { start: x, end: x + 1, cell, is_folded })
     }
   }
 

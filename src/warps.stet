@@ -14,12 +14,19 @@ pub const max_strength = 10_000
 // `line` is where the plan has it.
 pub data Warp { line: Int, kind: Kind, x: Int, y: Int, radius: Int, strength: Strength }
 
-// Returns where on the plain board this point of the wall came from. The warps are applied in
-// order, so they're undone in reverse.
-pub fn trace_back(warps: [Warp], point: Point) -> Point {
+// What a warp does around one point. `squeeze` is how many times shorter it makes things there, in
+// the direction that suffers most.
+pub data Effect { source: Point, squeeze: F64, is_folded: Bool }
+
+// Returns where on the plain board this point of the wall came from, and passes `visit` the index
+// and effect of each warp on the way. The warps are applied in order, so they're undone in reverse.
+pub fn trace_back(warps: [Warp], point: Point, visit: fn(Size, Effect)) -> Point {
   var at = point
-  for _, warp in reverse warps {
-    if warp.reaches(at) { at = warp.source_of(at) }
+  for index, warp in reverse warps {
+    if not warp.reaches(at) { continue }
+    effect = warp.effect_at(at)
+    visit(index, effect)
+    at = effect.source
   }
 
   at
@@ -28,7 +35,7 @@ pub fn trace_back(warps: [Warp], point: Point) -> Point {
 fn Warp.center(self) -> Point { Point { x: F64(@x), y: F64(@y) } }
 
 // Returns false if the warp leaves this point alone.
-pub fn Warp.reaches(self, point: Point) -> Bool {
+fn Warp.reaches(self, point: Point) -> Bool {
   radius = F64(@radius)
   (inner, outer) = match @kind {
     :ring(width) => (radius - F64(width) / 2.0, radius + F64(width) / 2.0)
@@ -39,41 +46,63 @@ pub fn Warp.reaches(self, point: Point) -> Bool {
 }
 
 // The warp has to reach the point.
-fn Warp.source_of(self, point: Point) -> Point {
+fn Warp.effect_at(self, point: Point) -> Effect {
   offset = point - @center()
   distance = offset.length()
   radius = F64(@radius)
   amount = F64(@strength) / 100.0
-  @center() + match @kind {
-    :swell => offset.scale(dome(distance / radius, amount))
-    :pinch => offset.scale(funnel(distance / radius, amount))
-    :twist => {
-      angle = -F64(@strength).to_radians() * swirl(distance / radius)
-      offset.rotate(Point { x: angle.cos(), y: angle.sin() })
-    }
+  match @kind {
+    :swell => @scaled(offset, dome(distance / radius, amount))
+    :pinch => @scaled(offset, funnel(distance / radius, amount))
+    :twist => @turned(offset, distance / radius)
     :ring(width) => {
       across = distance - radius
-      source = radius + across * dome(across / (F64(width) / 2.0), amount)
-      offset.normalize_or_zero().scale(source)
+      tube = dome(across / (F64(width) / 2.0), amount)
+      scale = if distance > 0.0 { (radius + across * tube.scale) / distance } else { tube.slope }
+      @scaled(offset, Profile { scale, slope: tube.slope })
     }
   }
 }
 
-// In these profiles, t is 0 in the middle of the warp and 1 at its rim. `dome` and `funnel` return
-// what a point's distance from the middle is multiplied by.
+// A point's source is `scale` times as far from the warp's middle, and moves outward `slope` times
+// as fast as the point does. In the profiles below, t is 0 in the middle and 1 at the rim.
+data Profile { scale: F64, slope: F64 }
 
-// It's steep at the rim, which gives a swell the outline of a ball, and a ring that of a tube.
-fn dome(t: F64, amount: F64) -> F64 { 1.0 - amount * (sphere_height(t) - cap_base) / cap_height }
+fn Warp.scaled(self, offset: Point, profile: Profile) -> Effect {
+  Effect {
+    source: @center() + offset.scale(profile.scale),
+    squeeze: max(profile.scale.abs(), profile.slope.abs()),
+    is_folded: profile.scale < 0.0 or profile.slope < 0.0,
+  }
+}
+
+// A twist turns each circle as a whole, so it shears the board but never folds it.
+fn Warp.turned(self, offset: Point, t: F64) -> Effect {
+  full_angle = F64(@strength).to_radians()
+  fade = 1.0 - t * t
+  angle = -full_angle * fade * fade
+  shear = (4.0 * full_angle * t * t * fade).abs()
+  Effect {
+    source: @center() + offset.rotate(Point { x: angle.cos(), y: angle.sin() }),
+    squeeze: (shear + (shear * shear + 4.0).sqrt()) / 2.0,
+    is_folded: false,
+  }
+}
 
 // A dome is a cap that's cut from a sphere. A whole hemisphere would be vertical at its rim, and
 // would smear a corner that lay there however weak the warp was.
 const cap_base = 0.225
 const cap_height = 0.8
 
-fn sphere_height(t: F64) -> F64 { (1.0 + cap_base * cap_base - t * t).sqrt() }
+// It's steep at the rim, which gives a swell the outline of a ball, and a ring that of a tube.
+fn dome(t: F64, amount: F64) -> Profile {
+  sphere_height = (1.0 + cap_base * cap_base - t * t).sqrt()
+  scale = 1.0 - amount * (sphere_height - cap_base) / cap_height
+  Profile { scale, slope: scale + amount * t * t / (sphere_height * cap_height) }
+}
 
 // The 3 makes it start to fold at an amount of 1, as a dome does.
-fn funnel(t: F64, amount: F64) -> F64 { 1.0 + 3.0 * amount * (1.0 - t) * (1.0 - t) }
-
-// Returns the share of a twist's full angle.
-fn swirl(t: F64) -> F64 { (1.0 - t * t) * (1.0 - t * t) }
+fn funnel(t: F64, amount: F64) -> Profile {
+  pull = 3.0 * amount * (1.0 - t)
+  Profile { scale: 1.0 + pull * (1.0 - t), slope: 1.0 + pull * (1.0 - 3.0 * t) }
+}

@@ -4,9 +4,13 @@ fn warp(kind: Kind, strength: Strength) -> Warp {
   Warp { line: 1, kind, x: 1000, y: 500, radius: 100, strength }
 }
 
+fn source_of(warps: [Warp], point: Point) -> Point {
+  trace_back(warps, point, (_, _) => {})
+}
+
 // Returns whether the warps take the first offset from the center back to the second.
 fn came_from(warps: [Warp], now: (F64, F64), before: (F64, F64)) -> Bool {
-  source = trace_back(warps, Point { x: 1000.0 + now.0, y: 500.0 + now.1 })
+  source = source_of(warps, Point { x: 1000.0 + now.0, y: 500.0 + now.1 })
   (source - Point { x: 1000.0 + before.0, y: 500.0 + before.1 }).length() < 1e-9
 }
 
@@ -39,7 +43,28 @@ test "no warp tears at its rim, or moves its own center" (kind: AnyKind, strengt
   warps = [warp(kind.of_width(200), strength)]
   rim = if kind == :ring { 200.0 } else { 100.0 }
   inside = Point { x: 1000.0 + rim - 1e-9, y: 500.0 }
-  expect (trace_back(warps, inside) - inside).length() < 0.01
+  expect (source_of(warps, inside) - inside).length() < 0.01
   expect came_from(warps, (rim, 0.0), (rim, 0.0))
   expect came_from(warps, (0.0, 0.0), (0.0, 0.0))
+}
+
+test "the squeeze and the folds agree with how nearby points move" (kind: AnyKind, strength: u8) {
+  bent = warp(kind.of_width(200), Int(strength) + 1)
+  step = 1e-5
+  for distance in 1..100 {
+    point = Point { x: 999.7 + F64(distance), y: 500.0 }
+    effect = bent.effect_at(point)
+    outward =
+      (source_of([bent], point + Point { x: step, y: 0.0 }) - effect.source).scale(1.0 / step)
+    around =
+      (source_of([bent], point + Point { x: 0.0, y: step }) - effect.source).scale(1.0 / step)
+
+    // This is the larger singular value of the matrix with those two columns.
+    squares = outward.length_squared() + around.length_squared()
+    area = outward.cross(around)
+    squeeze = ((squares + 2.0 * area).abs().sqrt() + (squares - 2.0 * area).abs().sqrt()) / 2.0
+    expect effect.squeeze.is_near(squeeze, 0.01)
+    if area < -0.001 { expect effect.is_folded }
+    if strength < 100 { expect not effect.is_folded }
+  }
 }
