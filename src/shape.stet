@@ -69,3 +69,22 @@ pub fn Shape.middle(self) -> (Int, Int) {
 
   panic("a shape's top row has a span")
 }
+
+// Returns the pixels of row y that are in the shape or next to it, even diagonally.
+pub fn Shape.spans_near(self, y: Int) -> List<Span> {
+  var nearby = List<Span>()
+  for index in max(y - 1 - @bottom, 0)..min(y + 2 - @bottom, @rows.size) {
+    nearby.extend(@rows[index])
+  }
+
+  var joined = List<Span>()
+  for span in nearby.sorted_by(each => each.start) {
+    if edit joined.last() is some(last) and last.end >= span.start - 1 {
+      last.end = max(last.end, span.end + 1)
+    } else {
+      joined.push(Span { start: span.start - 1, end: span.end + 1 })
+    }
+  }
+
+  joined
+}

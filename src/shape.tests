@@ -51,3 +51,14 @@ test "agrees with trying every brush everywhere" (holes: List<(Coordinate, Coord
 }
 
 expect shape_of(9, (x, y) => x > 3 and y != 4).middle() == (6, 5)
+
+test "the pixels near a shape are each listed once" (pixels: List<(Coordinate, Coordinate)>) {
+  shape = shape_of(13, (x, y) => pixels.any(pixel => pixel.0 == x and pixel.1 == y))
+  for y in -2..15 {
+    for x in -2..15 {
+      is_near = pixels.any(pixel => (pixel.0 - x).abs() <= 1 and (pixel.1 - y).abs() <= 1)
+      expect shape.spans_near(y).count(span => span.start <= x < span.end)
+        == if is_near { 1 } else { 0 }
+    }
+  }
+}

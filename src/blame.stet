@@ -1,0 +1,66 @@
+// Decides which warp is responsible for an offending cell.
+import ./flaws { Flaw, Offender }
+import ./plan { Plan }
+import ./shape { Shape }
+import ./warps { Effect }
+
+// What one warp does to one cell. `total` adds up logarithms, as squeezes multiply.
+data Strain {
+  is_touching: Bool = false,
+  is_folding: Bool = false,
+  peak: F64 = 0.0,
+  total: F64 = 0.0,
+}
+
+// Returns the index of the warp.
+pub fn culprit(plan: Plan, offender: Offender) -> Size {
+  most_responsible(strains_on(plan, offender.measured.shape), offender.flaw)
+    else panic("a cell that no warp touches is a plain square, which can't offend")
+}
+
+fn most_responsible(strains: [Strain], flaw: Flaw) -> Size? {
+  claim if result is some(index) { index < strains.size and strains[index].is_touching }
+  claim (result is none) == every strain in strains { not strain.is_touching }
+
+  var worst: Size? = none
+  for index, strain in strains {
+    if not strain.is_touching { continue }
+    if worst is some(rival) and not strain.is_worse_than(strains[rival], flaw) { continue }
+    worst = index
+  }
+
+  worst
+}
+
+// It takes a squeeze all over a cell to make it narrow, but the other flaws happen in one spot.
+fn Strain.is_worse_than(self, other: Strain, flaw: Flaw) -> Bool {
+  if @is_folding != other.is_folding { return @is_folding }
+  match flaw {
+    :narrow(_) => @total > other.total
+    :folded | :crushed | :merged => @peak > other.peak
+  }
+}
+
+// A warp touches a cell if it reaches a pixel in it or next to it. Those next to it count because
+// a warp can spoil a cell by taking pixels away, without reaching any that it still has.
+fn strains_on(plan: Plan, shape: Shape) -> List<Strain> {
+  var strains = List.filled(plan.warps.size, Strain {})
+  for y in shape.bottom - 1..shape.bottom + shape.rows.size + 1 {
+    for span in shape.spans_near(y) {
+      for x in span.start..span.end {
+        _ = warps.trace_back(plan.warps, plan.center_of(x, y), (index, effect) => {
+          strains[index].add(effect)
+        })
+      }
+    }
+  }
+
+  strains
+}
+
+fn Strain.add(edit self, effect: Effect) {
+  @is_touching = true
+  if effect.is_folded { @is_folding = true }
+  @peak = max(@peak, effect.squeeze)
+  if effect.squeeze > 1.0 { @total += effect.squeeze.ln() }
+}

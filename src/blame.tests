@@ -1,0 +1,48 @@
+import ./flaws
+import ./plan
+import ./survey
+import ./tracing
+
+// Returns the indexes of the warps that are blamed for any cell.
+fn blamed(warp_lines: [Str]) -> List<Int> {
+  asked = plan.parse("wall 600 500\ncell 100\nbrush 40\n{warp_lines.join("\n")}")
+  traced = tracing.trace(asked)
+  var culprits = Set<Int>()
+  for offender in flaws.find(asked, traced, survey.measure(asked, traced)) {
+    culprits.add(culprit(asked, offender))
+  }
+
+  culprits.keys().sorted()
+}
+
+test "a gentle warp isn't blamed for a harsh one that it overlaps, in either order" {
+  gentle = "swell at 300 250 radius 400 strength 15"
+  harsh = each(
+    "pinch at 250 250 radius 250 strength 90",
+    "swell at 250 250 radius 100 strength 150",
+    "twist at 200 200 radius 30 degrees 3000",
+  )
+  expect blamed([gentle, harsh]) == [1]
+  expect blamed([harsh, gentle]) == [0]
+}
+
+test "a fold is blamed on the warp that folds, though another squeezes harder" {
+  expect blamed([
+    "twist at 250 250 radius 30 degrees 600",
+    "swell at 250 250 radius 20 strength 110",
+  ]) == [1]
+}
+
+test "a narrow cell is blamed on what squeezes all of it, and not on a small, sharp twist" {
+  expect blamed([
+    "twist at 250 250 radius 10 degrees 900",
+    "pinch at 250 250 radius 250 strength 60",
+  ]) == [1]
+}
+
+test "a warp that's applied first is blamed where a later one has carried it" {
+  expect blamed([
+    "swell at 350 250 radius 20 strength 300",
+    "twist at 300 250 radius 2000 degrees 180",
+  ]) == [0]
+}
