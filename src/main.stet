@@ -1,12 +1,11 @@
 import cli
 import io
 import system
+import ./easing
 import ./picture
 import ./plan { Mistake }
 import ./ppm
 import ./report
-import ./survey
-import ./tracing
 
 // Designs the checkerboard mural that PLAN describes, and saves it in FOLDER.
 data Options { plan: cli.File, folder: cli.File }
@@ -25,13 +24,13 @@ fn main() -> u8 {
     return report_error(1, "{place}{mistake.message}")
   }
 
-  traced = tracing.trace(asked)
-  design = picture.paint_wall(asked, traced)
+  outcome = easing.ease(asked)
+  design = picture.paint_wall(outcome.plan, outcome.traced)
   folder = options.folder.path()
   {
     io.make_folders(folder)
     io.save_with("{folder}/design.ppm", add => ppm.write(design, asked.palette, add))
-    io.write_stdout(report.describe(asked, survey.measure(asked, traced), design))
+    io.write_stdout(report.describe(outcome, design))
   } catch e {
     return report_error(3, "{e}")
   }

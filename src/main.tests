@@ -1,5 +1,5 @@
 // These tests run the real main on a simulated machine.
-import server/scenarios { CommandResult, read_file_bytes, run_command }
+import server/scenarios { CommandResult, read_file_bytes, run_command, write_file }
 
 // Runs a test's commands on a machine that has this text in the file "plan".
 fn with_plan(text: Str, scene: fn()) {
@@ -13,6 +13,8 @@ test "saves the design, and prints the area of each color" with scenarios {
         Wall: 600 x 400 mm, in 120 x 80 pixels
         Cells: 6, from 195 to 195 mm wide, of which edges cut 1
 
+        No warp was weakened.
+
         Areas:
           #14213d      0.100 m2 (4,000 pixels)
           #f4ecd8      0.120 m2 (4,800 pixels)
@@ -23,6 +25,33 @@ test "saves the design, and prints the area of each color" with scenarios {
 
     expect read_file_bytes("out/design.ppm")?.size == "P6\n120 80\n255\n".size + 120 * 80 * 3
   })
+}
+
+test "reports each warp that it weakens, and the reported plan needs no easing" with scenarios {
+  with_plan(three_warps(120, 100), () => {
+    expect run_command("plan out").stdout.contains("""
+      Weakened 2 of 3 warps:
+        line 4: swell from 120% to 98%
+          at 105% it folded a cell over, near 151 151
+        line 6: pinch from 100% to 87%
+          at 93% it left a cell 26 mm wide, near 751 151
+
+      """)
+    write_file("eased", three_warps(98, 87))
+    expect run_command("eased again").stdout.contains("No warp was weakened.")
+    expect read_file_bytes("again/design.ppm") == read_file_bytes("out/design.ppm")
+  })
+}
+
+fn three_warps(swell: Int, pinch: Int) -> Text {
+  """
+    wall 900 300
+    cell 100
+    brush 30
+    swell at 150 150 radius 120 strength {swell}
+    twist at 400 150 radius 100 degrees 30
+    pinch at 750 150 radius 240 strength {pinch}
+    """
 }
 
 test "a folder that can't be made exits with 3" with scenarios {

@@ -1,16 +1,52 @@
 // What the muralist is told about his design.
 import codec
 import ./board { Paint }
+import ./easing { Eased, Outcome }
 import ./picture { Picture }
 import ./plan { Plan }
 import ./survey { Measured }
 
-pub fn describe(plan: Plan, cells: [Measured], design: Picture) -> Text {
+pub fn describe(outcome: Outcome, design: Picture) -> Text {
+  plan = outcome.plan
   """
     Wall: {plan.width} x {plan.height} mm, in {design.width} x {design.height()} pixels
-    {cell_summary(cells)}
+    {cell_summary(outcome.cells)}
 
+    {changes(outcome.warps)}
     {areas(plan, design)}
+    """
+}
+
+fn changes(warps: [Eased]) -> Text {
+  entries = warps.filter_map(eased => change_to(eased))
+  if entries.is_empty() { return "No warp was weakened.\n" }
+  "Weakened {entries.size} of {warps.size.with_noun("warp", "warps")}:\n{entries.join("")}"
+}
+
+fn change_to(eased: Eased) -> Text? {
+  claim (result is not none) == (eased.strength != eased.asked.strength)
+
+  reason = try eased.reason
+  warp = eased.asked
+  (name, unit) = match warp.kind {
+    :swell => ("swell", "%")
+    :pinch => ("pinch", "%")
+    :ring(_) => ("ring", "%")
+    :twist => ("twist", " degrees")
+  }
+
+  harm = match reason.flaw {
+    :folded => "folded a cell over"
+    :narrow(width) => "left a cell {width} mm wide"
+    :crushed => "crushed a cell to nothing"
+    :merged => "ran two cells of one color together"
+  }
+
+  place = "{reason.place.x.to_fixed(0)} {reason.place.y.to_fixed(0)}"
+  """
+      line {warp.line}: {name} from {warp.strength}{unit} to {eased.strength}{unit}
+        at {reason.strength}{unit} it {harm}, near {place}
+
     """
 }
 

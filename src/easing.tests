@@ -1,0 +1,41 @@
+import ./plan
+
+fn strengths_of(warp_lines: [Str]) -> List<Int> {
+  asked = plan.parse("wall 600 300\ncell 100\n{warp_lines.join("\n")}")
+  ease(asked).plan.warps.map(warp => Int(warp.strength))
+}
+
+test "a design that can be painted is left as it is" {
+  expect strengths_of([
+    "swell at 150 150 radius 140 strength 70",
+    "twist at 200 150 radius 150 degrees -40",
+  ]) == [70, -40]
+}
+
+test "a fold is eased by no more than it takes" {
+  // The steps from 120 are 112, 105 and 98, which is the first that doesn't fold.
+  expect strengths_of(["swell at 150 150 radius 140 strength 120"]) == [98]
+}
+
+test "warps that are elsewhere, or gentle, keep their strength" {
+  [far, gentle, harsh] = strengths_of([
+    "pinch at 480 150 radius 100 strength 60",
+    "swell at 150 150 radius 300 strength 10",
+    "twist at 150 150 radius 140 degrees -3000",
+  ]) else panic("there are three warps")
+  expect far == 60 and gentle == 10 and -3000 < harsh < -90
+}
+
+test "warps that only offend together share the loss" {
+  pinch = "pinch at 250 150 radius 250 strength 70"
+  expect strengths_of([pinch]) == [70]
+  expect strengths_of([pinch, pinch]).all(strength => 30 < strength < 70)
+}
+
+test "a warp that only takes pixels from a cell is still eased" {
+  // These cells have no pixel to spare.
+  asked = plan.parse("wall 30 30\ncell 3\nbrush 3\npixel 1\ntwist at 15 15 radius 2 degrees 170")
+  outcome = ease(asked)
+  expect outcome.warps[0].strength < 170
+  expect outcome.cells.size == 100 and outcome.cells.all(each => each.width == 3)
+}
