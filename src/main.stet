@@ -29,7 +29,13 @@ fn main() -> u8 {
   folder = options.folder.path()
   {
     io.make_folders(folder)
-    io.save_with("{folder}/design.ppm", add => ppm.write(design, asked.palette, add))
+    io.save_with("{folder}/design.ppm", add => ppm.write(design, asked.palette, 1, add))
+    for panel in asked.tiling().panels() {
+      io.save_with("{folder}/panel-{panel.name()}.ppm", add => {
+        ppm.write(design.crop(panel.area), asked.palette, asked.zoom, add)
+      })
+    }
+
     io.write_stdout(report.describe(outcome, design))
   } catch e {
     return report_error(3, "{e}")

@@ -12,6 +12,7 @@ test "saves the design, and prints the area of each color" with scenarios {
       stdout: """
         Wall: 600 x 400 mm, in 120 x 80 pixels
         Cells: 6, from 195 to 195 mm wide, of which edges cut 1
+        Panels: 1, from A1 at the bottom left to A1, at zoom 2
 
         No warp was weakened.
 
@@ -52,6 +53,59 @@ fn three_warps(swell: Int, pinch: Int) -> Text {
     twist at 400 150 radius 100 degrees 30
     pinch at 750 150 radius 240 strength {pinch}
     """
+}
+
+// A picture's rows of colors, from the floor up.
+type Pixels = List<List<List<u8>>>
+
+fn read_ppm(path: Str) -> Pixels? {
+  file = try read_file_bytes(path)
+  (size, some(colors)) = file[3..].cut_bytes("\n255\n") else panic("{path} has no header")
+  [some(width), some(height)] = size.words().map(word => word.to_int()) else panic("bad size")
+  expect colors.size == width * height * 3
+  colors.chunks(width * 3).map(row => row.chunks(3).map(color => copy color)).reversed()
+}
+
+// Joins the panels by their names alone, as the muralist would.
+fn reassembled(read_panel: fn(Str) -> Pixels?) -> Pixels {
+  var whole: Pixels = []
+  for number in 1..100 {
+    var band = read_panel("A{number}") else break
+    for letter in "BCDEFGHIJKLMNOPQRSTUVWXYZ".chars {
+      panel = read_panel("{letter}{number}") else break
+      expect panel.size == band.size
+      for y, row in panel { band[y].extend(row) }
+    }
+
+    whole.extend(band)
+  }
+
+  whole
+}
+
+fn enlarged(pixels: Pixels, zoom: Int) -> Pixels {
+  pixels.flat_map(row => List.filled(zoom, row.flat_map(color => List.filled(zoom, color))))
+}
+
+fn small_mural(panel_size: Str, zoom: Int) -> Text {
+  """
+    wall 61 45
+    cell 12
+    brush 6
+    panel {panel_size}
+    zoom {zoom}
+    window left 40 sill 20 width 12 height 14
+    twist at 25 20 radius 22 degrees 50
+    """
+}
+
+test "the saved panels fit back together into the saved design" with scenarios {
+  zoom = each(1, 3)
+  with_plan(small_mural(each("20 22", "17 9", "60 2", "500 500"), zoom), () => {
+    expect run_command("plan out").exit_code == 0
+    design = read_ppm("out/design.ppm") else panic("there's no design")
+    expect reassembled(name => read_ppm("out/panel-{name}.ppm")) == enlarged(design, zoom)
+  })
 }
 
 test "a folder that can't be made exits with 3" with scenarios {

@@ -1,6 +1,7 @@
 // A rectangle of painted pixels. Like the wall, it's measured from the bottom left.
 import ./board { Paint }
 import ./plan { Plan }
+import ./rect { Rect }
 import ./tracing { Tracing }
 
 pub data Picture { width: Size, rows: List<List<Paint>> }
@@ -11,6 +12,18 @@ pub fn Picture.height(self) -> Size { @rows.size }
 // Returns how many pixels have this paint.
 pub fn Picture.count(self, paint: Paint) -> Int {
   @rows.sum(row => row.count(pixel => pixel == paint))
+}
+
+pub fn Picture.crop(self, area: Rect) -> Picture {
+  require area.right <= @width and area.top <= @height()
+
+  claim result.width == area.width() and result.height() == area.height()
+  claim every y, row in result.rows {
+    every x, paint in row { paint == @rows[area.bottom + y][area.left + x] }
+  }
+
+  rows = @rows[area.bottom..area.top].map(row => copy row[area.left..area.right])
+  Picture { width: area.width(), rows }
 }
 
 // Paints the wall with the traced cells, and leaves its doors and windows bare.

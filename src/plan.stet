@@ -2,14 +2,17 @@
 // are measured from the wall's bottom left corner.
 import codec
 import ./board { Paint, Point }
+import ./panels { Tiling }
 import ./rect { Rect }
 import ./warps { Kind, Warp, max_strength }
 
 // A kilometer is beyond any wall, and keeps every product of two lengths within an Int.
 const max_length = 1_000_000
+const max_zoom = 1000
 
 pub type Length = Int where 1 <= it <= max_length
 pub type Offset = Int where 0 <= it <= max_length
+pub type Zoom = Int where 1 <= it <= max_zoom
 pub type Rgb = [u8; 3]
 
 pub data Palette { first: Rgb, second: Rgb } where first != second
@@ -41,6 +44,9 @@ pub data Plan {
   brush: Length = 20,
   pixel: Length = 2,
   palette: Palette = Palette { first: [0x14, 0x21, 0x3d], second: [0xf4, 0xec, 0xd8] },
+  panel_width: Length = 1000,
+  panel_height: Length = 1000,
+  zoom: Zoom = 2,
   openings: List<Opening> = [],
   warps: List<Warp> = [],
 }
@@ -67,6 +73,16 @@ pub fn Plan.pixels_in(self, opening: Opening) -> Rect {
   }
 }
 
+// A panel is rounded down to whole pixels.
+pub fn Plan.tiling(self) -> Tiling {
+  Tiling {
+    width: @columns(),
+    height: @rows(),
+    panel_width: @panel_width / @pixel,
+    panel_height: @panel_height / @pixel,
+  }
+}
+
 // The line is none if the mistake isn't on any one line.
 pub data Mistake { line: Int?, message: Text }
 
@@ -76,6 +92,8 @@ table Keyword | form: Str                                       | may_repeat: Bo
   brush       | "brush WIDTH"                                   | false
   pixel       | "pixel SIDE"                                    | false
   colors      | "colors #RRGGBB #RRGGBB"                        | false
+  panel       | "panel WIDTH HEIGHT"                            | false
+  zoom        | "zoom TIMES"                                    | false
   door        | "door left X width W height H"                  | true
   window      | "window left X sill Y width W height H"         | true
   swell       | "swell at X Y radius R strength PERCENT"        | true
@@ -117,6 +135,11 @@ fn Plan.apply(edit self, line: Line) {
     :brush => @brush = line.length(0)
     :pixel => @pixel = line.length(0)
     :colors => @palette = line.palette()
+    :panel => {
+      @panel_width = line.length(0)
+      @panel_height = line.length(1)
+    }
+    :zoom => @zoom = line.whole_number(0, 1, max_zoom)
     :door => @add_opening(Opening {
       line: line.number,
       left: line.offset(0),
@@ -153,6 +176,10 @@ fn Plan.add_opening(edit self, opening: Opening) {
 fn Plan.check_sizes(self) {
   if @pixel > min(@width, @height) {
     fail Mistake { line: none, message: "the wall is smaller than a pixel" }
+  }
+
+  if @pixel > min(@panel_width, @panel_height) {
+    fail Mistake { line: none, message: "a panel is smaller than a pixel" }
   }
 
   if @brush < 3 * @pixel {

@@ -67,6 +67,7 @@ test "says what's wrong, and on which line" {
   expect refusal("wall 600 0") == "1: '0' isn't a whole number from 1 to 1000000"
   expect refusal("wall 6.5 3") == "1: '6.5' isn't a whole number from 1 to 1000000"
   expect refusal("wall 1 1") == "the wall is smaller than a pixel"
+  expect refusal("wall 600 300\npanel 100 1") == "a panel is smaller than a pixel"
   expect refusal("wall 600 300\n\nwall 1 1") == "3: there's already a line for wall"
   expect refusal("wall 600 300\nroof 1").starts_with("2: 'roof' isn't one of: wall, cell, ")
   expect refusal("wall 600 300\ndoor left 1 height 2 width 3")

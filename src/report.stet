@@ -11,6 +11,7 @@ pub fn describe(outcome: Outcome, design: Picture) -> Text {
   """
     Wall: {plan.width} x {plan.height} mm, in {design.width} x {design.height()} pixels
     {cell_summary(outcome.cells)}
+    {panel_summary(plan)}
 
     {changes(outcome.warps)}
     {areas(plan, design)}
@@ -55,6 +56,12 @@ fn cell_summary(cells: [Measured]) -> Text {
   (some(narrowest), some(widest)) = (widths.min(), widths.max()) else return "Cells: none"
   cut = cells.count(each => each.is_cut)
   "Cells: {cells.size}, from {narrowest} to {widest} mm wide, of which edges cut {cut}"
+}
+
+fn panel_summary(plan: Plan) -> Text {
+  panels = plan.tiling().panels()
+  last = panels.last() else panic("a wall has a pixel")
+  "Panels: {panels.size}, from A1 at the bottom left to {last.name()}, at zoom {plan.zoom}"
 }
 
 fn areas(plan: Plan, design: Picture) -> Text {
