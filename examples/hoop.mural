@@ -1,6 +1,7 @@
 // A giant hoop rolls behind the wall, from the door toward the window.
 wall 7200 3200
 cell 160
+panel 1200 800
 colors #14213d #f4ecd8
 
 door left 400 width 900 height 2100

@@ -2,15 +2,19 @@ import cli
 import io
 import system
 import ./easing
+import ./output { Format }
 import ./picture
 import ./plan { Mistake }
-import ./ppm
 import ./report
 
 // Designs the checkerboard mural that PLAN describes, and saves it in FOLDER.
-data Options { plan: cli.File, folder: cli.File }
+data Options {
+  plan: cli.File,
+  folder: cli.File,
+  format: Format = :svg,  // the format of the design and its panels
+}
 
-Options is cli.Cli { plan as "PLAN", folder as "FOLDER" }
+Options is cli.Cli { plan as "PLAN", folder as "FOLDER", format as "--format" }
 
 fn report_error(exit_code: u8, message: Str) -> u8 {
   io.report(exit_code, "mural: {system.unquoted_line(message)}")
@@ -26,16 +30,8 @@ fn main() -> u8 {
 
   outcome = easing.ease(asked)
   design = picture.paint_wall(outcome.plan, outcome.traced)
-  folder = options.folder.path()
   {
-    io.make_folders(folder)
-    io.save_with("{folder}/design.ppm", add => ppm.write(design, asked.palette, 1, add))
-    for panel in asked.tiling().panels() {
-      io.save_with("{folder}/panel-{panel.name()}.ppm", add => {
-        ppm.write(design.crop(panel.area), asked.palette, asked.zoom, add)
-      })
-    }
-
+    output.save(options.folder.path(), options.format, outcome.plan, design)
     io.write_stdout(report.describe(outcome, design))
   } catch e {
     return report_error(3, "{e}")

@@ -1,5 +1,6 @@
 // These tests run the real main on a simulated machine.
-import server/scenarios { CommandResult, read_file_bytes, run_command, write_file }
+import codec
+import server/scenarios { CommandResult, read_file, read_file_bytes, run_command, write_file }
 
 // Runs a test's commands on a machine that has this text in the file "plan".
 fn with_plan(text: Str, scene: fn()) {
@@ -8,7 +9,7 @@ fn with_plan(text: Str, scene: fn()) {
 
 test "saves the design, and prints the area of each color" with scenarios {
   with_plan("wall 600 400\npixel 5\ndoor left 0 width 100 height 200", () => {
-    expect run_command("plan out") == CommandResult {
+    expect run_command("plan out --format ppm") == CommandResult {
       stdout: """
         Wall: 600 x 400 mm, in 120 x 80 pixels
         Cells: 6, from 195 to 195 mm wide, of which edges cut 1
@@ -40,7 +41,7 @@ test "reports each warp that it weakens, and the reported plan needs no easing" 
       """)
     write_file("eased", three_warps(98, 87))
     expect run_command("eased again").stdout.contains("No warp was weakened.")
-    expect read_file_bytes("again/design.ppm") == read_file_bytes("out/design.ppm")
+    expect read_file("out/design.svg") is some(design) and read_file("again/design.svg") == design
   })
 }
 
@@ -64,6 +65,34 @@ fn read_ppm(path: Str) -> Pixels? {
   [some(width), some(height)] = size.words().map(word => word.to_int()) else panic("bad size")
   expect colors.size == width * height * 3
   colors.chunks(width * 3).map(row => row.chunks(3).map(color => copy color)).reversed()
+}
+
+fn attribute(svg: Str, id: Str, name: Str) -> Str {
+  (_, some(element)) = svg.cut_text("id=\"{id}\"") else panic("there's no {id}")
+  (_, some(value)) = element.cut_text(" {name}=\"") else panic("{id} has no {name}")
+  value.cut('"').0
+}
+
+fn whole_number(text: Str) -> Int { text.to_int() else panic("{text} isn't a number") }
+
+fn fill_of(svg: Str, id: Str) -> List<u8> {
+  codec.from_hex(attribute(svg, id, "fill")[1..]) else panic("{id} has no color")
+}
+
+fn read_svg(path: Str) -> Pixels? {
+  svg = try read_file(path)
+  ground = List.filled(whole_number(attribute(svg, "second", "width")), fill_of(svg, "second"))
+  var rows = List.filled(whole_number(attribute(svg, "second", "height")), ground)
+  for id in ["first", "bare"] {
+    for strip in attribute(svg, id, "d").split('M').filter(each => not each.is_empty()) {
+      numbers = strip.split_in(ascii_set(" hvHz")).filter_map(each => each.to_int())
+      [left, y, width, 1, end] = numbers else panic("{strip} isn't a strip")
+      expect end == left
+      for x in left..left + width { rows[y][x] = fill_of(svg, id) }
+    }
+  }
+
+  rows.reversed()
 }
 
 // Joins the panels by their names alone, as the muralist would.
@@ -102,9 +131,13 @@ fn small_mural(panel_size: Str, zoom: Int) -> Text {
 test "the saved panels fit back together into the saved design" with scenarios {
   zoom = each(1, 3)
   with_plan(small_mural(each("20 22", "17 9", "60 2", "500 500"), zoom), () => {
-    expect run_command("plan out").exit_code == 0
+    expect run_command("plan out --format ppm").exit_code == 0
     design = read_ppm("out/design.ppm") else panic("there's no design")
     expect reassembled(name => read_ppm("out/panel-{name}.ppm")) == enlarged(design, zoom)
+
+    expect run_command("plan sheets").exit_code == 0
+    expect read_svg("sheets/design.svg") == design
+    expect reassembled(name => read_svg("sheets/panel-{name}.svg")) == design
   })
 }
 

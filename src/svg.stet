@@ -1,0 +1,135 @@
+// Draws the design and its panels as SVG. One unit is one pixel of the design, and the shapes
+// follow the pixels exactly.
+import codec
+import markup
+import ./board { Paint }
+import ./panels { Panel }
+import ./picture { Picture }
+import ./plan { Palette, Plan }
+
+const guide_color = "#e6007e"
+
+pub fn design(plan: Plan, picture: Picture) -> Text {
+  document(picture.width, picture.height(), 1, paintwork(picture, plan.palette))
+}
+
+// The design, with each panel outlined and named.
+pub fn key(plan: Plan, picture: Picture) -> Text {
+  tiling = plan.tiling()
+  shortest_side =
+    min(min(tiling.panel_width, tiling.panel_height), min(tiling.width, tiling.height))
+  font = F64(shortest_side) / 8.0
+  var outlines = List<Html>()
+  for panel in tiling.panels() {
+    area = panel.area
+    outlines.push("""
+      <svg x="{area.left}" y="{picture.height() - area.top}" width="{area.width()}" height="{area.height()}">
+      <rect width="100%" height="100%" fill="none" stroke="{guide_color}" stroke-width="{font / 8.0}"/>
+      <text x="{font / 4.0}" y="{font * 1.1}" stroke="white" stroke-width="{font / 3.0}">{panel.name()}</text>
+      </svg>
+
+      """)
+  }
+
+  document(picture.width, picture.height(), 1, """
+    {paintwork(picture, plan.palette)}
+    <g font-size="{font}" font-weight="bold" fill="{guide_color}" paint-order="stroke" stroke-linejoin="round">
+    {outlines}</g>
+    """)
+}
+
+// One panel, enlarged, under a grid that's labeled in millimeters on the wall.
+pub fn sheet(plan: Plan, panel: Panel, picture: Picture) -> Text {
+  tiling = plan.tiling()
+  longest_side = max(min(tiling.panel_width, tiling.width), min(tiling.panel_height, tiling.height))
+  font = longest_side.ceil_div(50)
+  margin = 5 * font
+  area = panel.area
+  across = "{area.left * plan.pixel} to {area.right * plan.pixel} mm from the left"
+  up = "{area.bottom * plan.pixel} to {area.top * plan.pixel} mm up"
+
+  // A narrow panel's sheet still needs room for its title.
+  width = max(picture.width, 45 * font) + 2 * margin
+  document(width, picture.height() + 2 * margin, plan.zoom, """
+    <rect width="100%" height="100%" fill="white"/>
+    <g transform="translate({margin} {margin})" font-size="{font}">
+    <text y="{-3 * font / 2}"><tspan font-size="{2 * font}" font-weight="bold">{panel.name()} </tspan>{across}, {up}</text>
+    {paintwork(picture, plan.palette)}
+    {guides(panel, plan.pixel, guide_spacing(longest_side * plan.pixel), F64(font))}</g>
+    """)
+}
+
+// Returns a round number of millimeters that divides this length into ten parts or fewer.
+fn guide_spacing(length: Int) -> Int {
+  var power = 1
+  loop {
+    for digit in [1, 2, 5] {
+      if length <= 10 * digit * power { return digit * power }
+    }
+
+    power *= 10
+  }
+}
+
+fn guides(panel: Panel, pixel: Int, spacing: Int, font: F64) -> Html {
+  area = panel.area
+  var lines = "", labels = List<Html>()
+  for distance in (area.left * pixel).round_up(spacing)..=area.right * pixel by spacing {
+    x = F64(distance - area.left * pixel) / F64(pixel)
+    lines.add("M{x} 0v{F64(area.height()) + font / 2.0}")
+    y = F64(area.height()) + 1.6 * font
+    labels.push("<text x='{x}' y='{y}' text-anchor='middle'>{distance}</text>\n")
+  }
+
+  for distance in (area.bottom * pixel).round_up(spacing)..=area.top * pixel by spacing {
+    y = F64(area.top * pixel - distance) / F64(pixel)
+    lines.add("M{area.width()} {y}H{-font / 2.0}")
+    labels.push(
+      "<text x='{-0.75 * font}' y='{y}' dy='0.35em' text-anchor='end'>{distance}</text>\n"
+    )
+  }
+
+  """
+    <rect width="{area.width()}" height="{area.height()}" fill="none" stroke="black" stroke-width="{font / 20.0}"/>
+    <path stroke="{guide_color}" stroke-width="{font / 20.0}" d="{lines}"/>
+    {labels}
+    """
+}
+
+// The second color is the ground, so that no hairline shows between the two when it's scaled.
+fn paintwork(picture: Picture, palette: Palette) -> Html {
+  """
+    <rect id="second" width="{picture.width}" height="{picture.height()}" fill="{fill(palette, :second)}"/>
+    <path id="first" fill="{fill(palette, :first)}" d="{strips(picture, :first)}"/>
+    <path id="bare" fill="{fill(palette, :bare)}" d="{strips(picture, :bare)}"/>
+    """
+}
+
+fn fill(palette: Palette, paint: Paint) -> Text { "#{codec.hex(palette.color_of(paint))}" }
+
+// Returns a path with a rectangle for each run of this paint in each row.
+fn strips(picture: Picture, paint: Paint) -> Text {
+  var path = ""
+  for y, row in reverse picture.rows {
+    var x = 0
+    for run in row.chunks_by(pixel => pixel) {
+      if run[0] == paint {
+        path.add("M{x} {picture.height() - 1 - y}h{run.size}v1H{x}z")
+      }
+
+      x += run.size
+    }
+  }
+
+  path
+}
+
+fn document(width: Int, height: Int, zoom: Int, content: Html) -> Text {
+  image: Html = """
+    <svg xmlns="http://www.w3.org/2000/svg" width="{width * zoom}" height="{height * zoom}" viewBox="0 0 {width} {height}" font-family="sans-serif">
+    {content}
+    </svg>
+
+    """
+  image.xml()
+}

@@ -1,0 +1,27 @@
+import ./helpers { sketch }
+import ./plan
+
+expect strips(sketch(["##.#", ".o#."]), :first) == "M0 0h2v1H0zM3 0h1v1H3zM2 1h1v1H2z"
+
+expect [1, 10, 11, 1000, 1200, 2400].map(length => guide_spacing(length))
+  == [1, 1, 2, 100, 200, 500]
+
+test "a sheet's guides are where the wall's round numbers are" {
+  asked = plan.parse("wall 2000 2000\npixel 5\npanel 750 750\nzoom 3")
+  panel = asked.tiling().panels()[4]
+  blank = Picture { width: 150, rows: List.filled(150, List.filled(150, Paint.second)) }
+  text = sheet(asked, panel, blank)
+  expect text.contains(`width="540" height="540" viewBox="0 0 180 180"`)
+  expect text.contains(">B2 </tspan>750 to 1500 mm from the left, 750 to 1500 mm up<")
+
+  // 800 mm is 10 pixels into the panel, from its left and from its bottom.
+  expect text.contains(`d="M10 0v151.5M30 0v`) and text.contains("M150 140H-1.5M150 120H")
+  expect text.count(">800</text>") == 2 and not text.contains(">700</text>")
+}
+
+test "the key names every panel" {
+  asked = plan.parse("wall 8 4\npanel 4 2")
+  text = key(asked, sketch(["####", "####"]))
+  expect ["A1", "B1", "A2", "B2"].all(name => text.count(">{name}</text>") == 1)
+  expect text.contains(`<svg x="2" y="1" width="2" height="1">`)
+}
