@@ -16,25 +16,39 @@ data Options {
 
 Options is cli.Cli { plan as "PLAN", folder as "FOLDER", format as "--format" }
 
+type Failure = bad_plan(Mistake) | unusable_input(Text)
+
+fn run(options: Options) {
+  file = options.plan.path()
+  folder = options.folder.path()
+  text = io.read_text(file) catch e { fail Failure.unusable_input("{e}") }
+  asked = plan.parse(text) catch Mistake(mistake) { fail Failure.bad_plan(mistake) }
+  if output.would_replace(folder, file) {
+    fail Failure.unusable_input("the mural's files would replace the plan")
+  }
+
+  outcome = easing.ease(asked)
+  design = picture.paint_wall(outcome.plan, outcome.traced)
+  summary = report.describe(outcome, design)
+  output.save(folder, options.format, outcome.plan, design, summary)
+  io.write_stdout(summary)
+}
+
 fn report_error(exit_code: u8, message: Str) -> u8 {
   io.report(exit_code, "mural: {system.unquoted_line(message)}")
 }
 
 fn main() -> u8 {
   options = cli.read<Options>("mural") catch e { return cli.report(e) }
-  text = io.read_text(options.plan.path()) catch e { return report_error(2, "{e}") }
-  asked = plan.parse(text) catch Mistake(mistake) {
-    place = if mistake.line is some(line) { "line {line}: " } else { "" }
-    return report_error(1, "{place}{mistake.message}")
-  }
-
-  outcome = easing.ease(asked)
-  design = picture.paint_wall(outcome.plan, outcome.traced)
-  {
-    output.save(options.folder.path(), options.format, outcome.plan, design)
-    io.write_stdout(report.describe(outcome, design))
-  } catch e {
-    return report_error(3, "{e}")
+  run(options) catch e {
+    return match e {
+      Failure(:bad_plan(mistake)) => {
+        place = if mistake.line is some(line) { "line {line}: " } else { "" }
+        report_error(1, "{place}{mistake.message}")
+      }
+      Failure(:unusable_input(message)) => report_error(2, message)
+      io.Error(error) => report_error(3, "{error}")
+    }
   }
 
   0

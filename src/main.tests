@@ -1,6 +1,9 @@
 // These tests run the real main on a simulated machine.
 import codec
-import server/scenarios { CommandResult, read_file, read_file_bytes, run_command, write_file }
+import sim
+import server/scenarios {
+  CommandResult, check_concurrent, read_file, read_file_bytes, run_command, write_file,
+}
 
 // Runs a test's commands on a machine that has this text in the file "plan".
 fn with_plan(text: Str, scene: fn()) {
@@ -138,6 +141,50 @@ test "the saved panels fit back together into the saved design" with scenarios {
     expect run_command("plan sheets").exit_code == 0
     expect read_svg("sheets/design.svg") == design
     expect reassembled(name => read_svg("sheets/panel-{name}.svg")) == design
+  })
+}
+
+test "a new mural removes the old one's files, and no others" with scenarios {
+  with_plan(small_mural("20 20", 1), () => {
+    expect run_command("plan out --format ppm").exit_code == 0
+    expect read_ppm("out/panel-C3.ppm") is not none
+    write_file("out/panel-notes.svg", "mine")
+    write_file("plan", small_mural("40 40", 1))
+    printed = run_command("plan out").stdout
+    expect ["design.ppm", "panel-A1.ppm", "panel-C3.ppm"].all(name => {
+      read_file_bytes("out/{name}") is none
+    })
+
+    expect read_file("out/panel-notes.svg") == "mine"
+    expect read_file("out/report.txt") == printed
+  })
+}
+
+test "the plan is never replaced" with scenarios {
+  with_plan("", () => {
+    write_file("report.txt", "wall 200 200")
+    expect run_command("report.txt .")
+      == CommandResult { exit_code: 2, stderr: "mural: the mural's files would replace the plan\n" }
+    expect read_file("report.txt") == "wall 200 200"
+  })
+}
+
+test "two runs into one folder leave one whole mural" with scenarios {
+  with_plan(small_mural("40 50", 1), () => {
+    write_file("other", small_mural("70 30", 1))
+    check_concurrent("plan out", "other out")
+  })
+}
+
+test "whatever fails, a folder that has a report has all of its panels" with scenarios {
+  with_plan(small_mural("40 50", 1), () => {
+    expect run_command("plan out").exit_code == 0
+    write_file("plan", small_mural("70 30", 1) + "\ncolors #000000 #ffffff")
+    simulate(() => { _ = run_command("plan out") })
+    if read_file("out/report.txt") is not none {
+      design = read_svg("out/design.svg") else panic("there's no design")
+      expect reassembled(name => read_svg("out/panel-{name}.svg")) == design
+    }
   })
 }
 

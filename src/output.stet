@@ -7,8 +7,47 @@ import ./svg
 
 pub type Format = svg | ppm
 
-pub fn save(folder: Path, format: Format, plan: Plan, design: Picture) {
+const report_name = "report.txt"
+
+// Replaces the mural in the folder. The old one is removed first, so that panels of two designs are
+// never mixed. The report goes first and comes last, so a folder that has one is complete.
+pub fn save(folder: Path, format: Format, plan: Plan, design: Picture, report: Str) {
   io.make_folders(folder)
+  _lock = io.lock("{folder}/")
+  io.remove("{folder}/{report_name}")
+  for name in mural_files(folder) { io.remove("{folder}/{name}") }
+  save_pictures(folder, format, plan, design)
+  io.save("{folder}/{report_name}", report)
+}
+
+// Returns true if saving a mural in the folder would destroy this file.
+pub fn would_replace(folder: Path, file: Path) -> Bool {
+  if not io.exists(folder) { return false }
+  mural_files(folder).any(name => io.is_same_file("{folder}/{name}", file))
+}
+
+fn mural_files(folder: Path) -> List<Text> {
+  io.list_names(folder).filter(name => is_mural_file(name))
+}
+
+const capitals = ascii_set_where(c => c is 'A'..='Z')
+
+fn is_mural_file(name: Str) -> Bool {
+  if name == report_name or name == "key.svg" { return true }
+  (stem, some(extension)) = name.cut('.') else return false
+  if Format.from_name(extension) is none { return false }
+  panel = stem.strip_prefix("panel-") else return stem == "design"
+  letters = panel.bytes.skip(0, capitals)
+  letters > 0 and panel.bytes[letters..].parse_digits(10) is not none
+}
+
+expect ["design.ppm", "panel-A1.svg", "panel-AB12.ppm"].all(name => is_mural_file(name))
+
+expect not ["design.png", "design.svg.bak", "panel-A.svg", "panel-1.svg", "panel-A1-final.svg"].any(
+  name => is_mural_file(name)
+)
+
+fn save_pictures(folder: Path, format: Format, plan: Plan, design: Picture) {
   io.save_with("{folder}/design.{format.name}", add => match format {
     :svg => add(svg.design(plan, design))
     :ppm => ppm.write(design, plan.palette, 1, add)
