@@ -45,10 +45,10 @@ fn Strain.is_worse_than(self, other: Strain, flaw: Flaw) -> Bool {
 // a warp can spoil a cell by taking pixels away, without reaching any that it still has.
 fn strains_on(plan: Plan, shape: Shape) -> List<Strain> {
   var strains = List.filled(plan.warps.size, Strain {})
-  for y in shape.bottom - 1..shape.bottom + shape.rows.size + 1 {
-    for span in shape.spans_near(y) {
+  for row in shape.grown().rows {
+    for span in row.spans {
       for x in span.start..span.end {
-        _ = warps.trace_back(plan.warps, plan.center_of(x, y), (index, effect) => {
+        _ = warps.trace_back(plan.warps, plan.center_of(x, row.y), (index, effect) => {
           strains[index].add(effect)
         })
       }

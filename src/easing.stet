@@ -67,11 +67,10 @@ pub fn ease(asked: Plan) -> Outcome {
 }
 
 fn complain(plan: Plan, offender: Offender) -> Complaint {
-  (x, y) = offender.measured.shape.middle()
   Complaint {
     warp: blame.culprit(plan, offender),
     flaw: offender.flaw,
-    place: plan.center_of(x, y),
+    place: offender.measured.place(plan),
   }
 }
 

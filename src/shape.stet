@@ -3,13 +3,19 @@
 // The pixels of a row from `start` up to `end`.
 pub data Span { start: Int, end: Int }
 
-// `rows` starts at row `bottom`. Each has its spans from left to right, and no two of them touch.
-pub data Shape { bottom: Int, rows: List<List<Span>> = [] }
+// Its spans are from left to right, and no two of them touch.
+pub data Row { y: Int, spans: List<Span> }
+
+// The rows go upward. Empty ones are left out, since a fold can scatter a cell all over the wall.
+pub data Shape { rows: List<Row> = [] }
 
 // Spans have to come in order, from the bottom row up and from left to right.
 pub fn Shape.add(edit self, y: Int, span: Span) {
-  @rows.grow_to(y - @bottom + 1, [])
-  @rows[y - @bottom].push(span)
+  if edit @rows.last() is some(row) and row.y == y {
+    row.spans.push(span)
+  } else {
+    @rows.push(Row { y, spans: [span] })
+  }
 }
 
 // Returns the diameter in pixels of the widest brush that fits. Only odd diameters are tried,
@@ -27,14 +33,15 @@ pub fn Shape.width(self) -> Int {
 // A disc has this many pixels on each side of its center pixel.
 fn Shape.fits_disc(self, radius: Int) -> Bool {
   for middle in radius..@rows.size - radius {
-    var centers = narrowed(@rows[middle], radius)
+    if @rows[middle + radius].y - @rows[middle - radius].y != 2 * radius { continue }
+    var centers = narrowed(@rows[middle].spans, radius)
 
     // The disc's top and bottom are tried first, since they're the likeliest to stick out.
     for rise in reverse 1..radius + 1 {
       if centers.is_empty() { break }
       reach = (radius * radius + radius - rise * rise).isqrt()
-      centers = overlap(centers, narrowed(@rows[middle + rise], reach))
-      centers = overlap(centers, narrowed(@rows[middle - rise], reach))
+      centers = overlap(centers, narrowed(@rows[middle + rise].spans, reach))
+      centers = overlap(centers, narrowed(@rows[middle - rise].spans, reach))
     }
 
     if not centers.is_empty() { return true }
@@ -50,7 +57,7 @@ fn narrowed(spans: [Span], reach: Int) -> List<Span> {
     .map(span => Span { start: span.start + reach, end: span.end - reach })
 }
 
-fn overlap(a: [Span], b: [Span]) -> List<Span> {
+pub fn overlap(a: [Span], b: [Span]) -> List<Span> {
   var shared = List<Span>(), i = 0, j = 0
   while i < a.size and j < b.size {
     span = Span { start: max(a[i].start, b[j].start), end: min(a[i].end, b[j].end) }
@@ -61,30 +68,29 @@ fn overlap(a: [Span], b: [Span]) -> List<Span> {
   shared
 }
 
-// Returns a pixel of the shape that's about halfway up it.
-pub fn Shape.middle(self) -> (Int, Int) {
-  for y in @rows.size / 2..@rows.size {
-    if @rows[y].first() is some(span) { return ((span.start + span.end) / 2, @bottom + y) }
-  }
-
-  panic("a shape's top row has a span")
-}
-
-// Returns the pixels of row y that are in the shape or next to it, even diagonally.
-pub fn Shape.spans_near(self, y: Int) -> List<Span> {
-  var nearby = List<Span>()
-  for index in max(y - 1 - @bottom, 0)..min(y + 2 - @bottom, @rows.size) {
-    nearby.extend(@rows[index])
-  }
-
-  var joined = List<Span>()
-  for span in nearby.sorted_by(each => each.start) {
-    if edit joined.last() is some(last) and last.end >= span.start - 1 {
-      last.end = max(last.end, span.end + 1)
-    } else {
-      joined.push(Span { start: span.start - 1, end: span.end + 1 })
+// Returns the pixels that are in the shape or next to it, even diagonally.
+pub fn Shape.grown(self) -> Shape {
+  var widened = List<(Int, Span)>()
+  for row in @rows {
+    for span in row.spans {
+      for y in row.y - 1..=row.y + 1 {
+        widened.push((y, Span { start: span.start - 1, end: span.end + 1 }))
+      }
     }
   }
 
-  joined
+  widened.sort_by(((y, span)) => (y, span.start))
+  var grown = Shape {}
+  for (y, span) in widened {
+    if edit grown.rows.last() is some(row)
+        and row.y == y
+        and edit row.spans.last() is some(last)
+        and last.end >= span.start {
+      last.end = max(last.end, span.end)
+    } else {
+      grown.add(y, span)
+    }
+  }
+
+  grown
 }

@@ -1,5 +1,5 @@
 fn shape_of(size: Int, has: fn(Int, Int) -> Bool) -> Shape {
-  var shape = Shape { bottom: 0 }
+  var shape = Shape {}
   for y in 0..size {
     var start = 0
     for x in 0..=size {
@@ -50,15 +50,18 @@ test "agrees with trying every brush everywhere" (holes: List<(Coordinate, Coord
     == plain_width(14, (x, y) => not holes.any(hole => hole.0 == x and hole.1 == y))
 }
 
-expect shape_of(9, (x, y) => x > 3 and y != 4).middle() == (6, 5)
+test "a brush can't reach across a missing row" {
+  expect shape_of(11, (_, y) => y != 5).width() == 5
+}
 
 test "the pixels near a shape are each listed once" (pixels: List<(Coordinate, Coordinate)>) {
   shape = shape_of(13, (x, y) => pixels.any(pixel => pixel.0 == x and pixel.1 == y))
+  rows = shape.grown().rows
   for y in -2..15 {
+    spans = rows.filter(row => row.y == y).flat_map(row => row.spans)
     for x in -2..15 {
       is_near = pixels.any(pixel => (pixel.0 - x).abs() <= 1 and (pixel.1 - y).abs() <= 1)
-      expect shape.spans_near(y).count(span => span.start <= x < span.end)
-        == if is_near { 1 } else { 0 }
+      expect spans.count(span => span.start <= x < span.end) == if is_near { 1 } else { 0 }
     }
   }
 }

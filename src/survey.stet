@@ -1,15 +1,24 @@
 // Measures every cell that shows on the wall. A cell is measured whole, as though the pattern went
 // on behind the doors and windows and past the wall's edges.
-import parallel
-import ./board { Cell }
+import ./board { Cell, Point }
 import ./plan { Plan }
 import ./shape { Shape, Span }
 import ./tracing { Run, Tracing }
 
-// `width` is the diameter of the widest brush that fits, in millimeters.
-pub data Measured { cell: Cell, shape: Shape, width: Int, is_cut: Bool, is_folded: Bool }
+pub data Measured {
+  cell: Cell,
+  shape: Shape,
+  width: Int,  // the diameter of the widest brush that fits, in millimeters
+  is_cut: Bool,
+  is_folded: Bool,
+}
 
-type Gathered { cell: Cell, shape: Shape, shown: Int = 0, hidden: Int = 0, is_folded: Bool = false }
+type Gathered {
+  shape: Shape = Shape {},
+  is_shown: Bool = false,
+  is_cut: Bool = false,
+  is_folded: Bool = false,
+}
 
 pub fn measure(plan: Plan, traced: Tracing) -> List<Measured> {
   var by_cell = Map<Cell, Gathered>()
@@ -17,23 +26,40 @@ pub fn measure(plan: Plan, traced: Tracing) -> List<Measured> {
     y = index - traced.margin
     paintable = paintable_spans(plan, y)
     for run in runs {
-      edit gathered =
-        by_cell.get_or_insert(run.cell, Gathered { cell: run.cell, shape: Shape { bottom: y } })
-      gathered.shape.add(y, Span { start: run.start, end: run.end })
-      shown = paintable.sum(span => max(min(span.end, run.end) - max(span.start, run.start), 0))
-      gathered.shown += shown
-      gathered.hidden += run.end - run.start - shown
+      edit gathered = by_cell.get_or_insert(run.cell, Gathered {})
+      span = Span { start: run.start, end: run.end }
+      gathered.shape.add(y, span)
       if run.is_folded { gathered.is_folded = true }
+      shown = shape.overlap([span], paintable)
+      if shown != [span] { gathered.is_cut = true }
+      if not shown.is_empty() { gathered.is_shown = true }
     }
   }
 
-  parallel.map(by_cell.values().filter(each => each.shown > 0), each => Measured {
-    cell: each.cell,
-    shape: each.shape,
-    width: each.shape.width() * plan.pixel,
-    is_cut: each.hidden > 0,
-    is_folded: each.is_folded,
+  var cells = List<Measured>()
+  for cell, edit gathered in by_cell {
+    if not gathered.is_shown { continue }
+    cells.push(Measured {
+      cell,
+      shape: replace(edit gathered.shape, Shape {}),
+      width: 0,
+      is_cut: gathered.is_cut,
+      is_folded: gathered.is_folded,
+    })
+  }
+
+  cells.parallel_each((_, edit each) => { each.width = each.shape.width() * plan.pixel })
+  cells
+}
+
+// Returns a point about halfway up the part of the cell that shows.
+pub fn Measured.place(self, plan: Plan) -> Point {
+  points = @shape.rows.filter_map(row => {
+    span = try shape.overlap(row.spans, paintable_spans(plan, row.y)).first()
+    plan.center_of((span.start + span.end) / 2, row.y)
   })
+
+  points[points.size / 2]
 }
 
 // Returns the parts of a row that are on the wall and in no opening.
