@@ -42,28 +42,86 @@ fn Eased.weaken(edit self, complaint: Complaint) {
   @strength += if @strength > 0 { -step } else { step }
 }
 
-// `plan` has the warps at their final strengths.
-pub data Outcome { plan: Plan, warps: List<Eased>, traced: Tracing, cells: List<Measured> }
+// `plan` has the warps at their eased strengths, and the rest is what comes of those.
+pub data Outcome {
+  plan: Plan,
+  warps: List<Eased>,
+  traced: Tracing,
+  cells: List<Measured>,
+  offenders: List<Offender>,
+}
+
+// Only strengths differ from what was asked, and `warps` has each of them on record. The
+// offenders are those of this very plan.
+spec fn Outcome.follows(self, asked: Plan) -> Bool {
+  @plan == Plan { ..asked, warps: @plan.warps }
+    and @traced == tracing.trace(@plan)
+    and @cells == survey.measure(@plan, @traced)
+    and @offenders == flaws.find(@plan, @traced, @cells)
+    and @plan.warps.size == asked.warps.size
+    and @warps.size == asked.warps.size
+    and every index, eased in @warps {
+      eased.asked == asked.warps[index]
+        and @plan.warps[index] == Warp { ..asked.warps[index], strength: eased.strength }
+    }
+}
 
 // This ends because every round weakens some warp, and the plain board has no flaws.
 pub fn ease(asked: Plan) -> Outcome {
-  claim flaws.find(result.plan, result.traced, result.cells).is_empty()
-  claim result.plan == Plan { ..asked, warps: result.plan.warps }
-  claim result.plan.warps.size == asked.warps.size and result.warps.size == asked.warps.size
-  claim every index, eased in result.warps {
-    eased.asked == asked.warps[index]
-      and result.plan.warps[index] == Warp { ..asked.warps[index], strength: eased.strength }
+  claim result.offenders.is_empty()
+  claim result.follows(asked)
+
+  var outcome = inspect(asked, asked.warps.map(warp => Eased.new(warp)))
+  while not outcome.offenders.is_empty() {
+    invariant outcome.follows(asked)
+
+    var eased = copy outcome.warps
+    weaken_blamed(edit eased, parallel.map(outcome.offenders, each => complain(outcome.plan, each)))
+    outcome = inspect(asked, eased)
   }
 
-  var eased = asked.warps.map(warp => Eased.new(warp))
-  loop {
-    plan = Plan { ..asked, warps: eased.map(each => each.warp()) }
-    traced = tracing.trace(plan)
-    cells = survey.measure(plan, traced)
-    offenders = flaws.find(plan, traced, cells)
-    if offenders.is_empty() { return Outcome { plan, warps: eased, traced, cells } }
-    weaken_blamed(edit eased, parallel.map(offenders, offender => complain(plan, offender)))
+  while with_one_restored(asked, outcome.warps) is some(stronger) {
+    invariant outcome.follows(asked) and outcome.offenders.is_empty()
+
+    outcome = stronger
   }
+
+  outcome
+}
+
+spec fn are_from(warps: [Eased], asked: Plan) -> Bool {
+  warps.size == asked.warps.size
+    and every index, eased in warps { eased.asked == asked.warps[index] }
+}
+
+fn inspect(asked: Plan, warps: [Eased]) -> Outcome {
+  proved require are_from(warps, asked)
+
+  claim result.follows(asked)
+
+  plan = Plan { ..asked, warps: warps.map(each => each.warp()) }
+  traced = tracing.trace(plan)
+  cells = survey.measure(plan, traced)
+  offenders = flaws.find(plan, traced, cells)
+  Outcome { plan, warps, traced, cells, offenders }
+}
+
+// A warp may have been blamed only while another was still too strong. This finds one that can have
+// all its strength back.
+fn with_one_restored(asked: Plan, warps: [Eased]) -> Outcome? {
+  proved require are_from(warps, asked)
+
+  claim if result is some(outcome) { outcome.follows(asked) and outcome.offenders.is_empty() }
+
+  for index, eased in warps {
+    if eased.reason is none { continue }
+    var restored = copy warps
+    restored[index] = Eased.new(eased.asked)
+    outcome = inspect(asked, restored)
+    if outcome.offenders.is_empty() { return outcome }
+  }
+
+  none
 }
 
 fn complain(plan: Plan, offender: Offender) -> Complaint {

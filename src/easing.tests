@@ -32,6 +32,14 @@ test "warps that only offend together share the loss" {
   expect strengths_of([pinch, pinch]).all(strength => 30 < strength < 70)
 }
 
+test "a warp gets its strength back once the one that made it offend is eased" {
+  // At first the swell is blamed for slivers where it overlaps the twist.
+  expect strengths_of([
+    "twist at 250 150 radius 250 degrees 900",
+    "swell at 350 150 radius 100 strength 80",
+  ])[1] == 80
+}
+
 test "a warp that only takes pixels from a cell is still eased" {
   // These cells have no pixel to spare.
   asked = plan.parse("wall 30 30\ncell 3\nbrush 3\npixel 1\ntwist at 15 15 radius 2 degrees 170")

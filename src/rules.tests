@@ -165,3 +165,18 @@ test "the model's offenders are found, and only warps that touch them are blamed
     expect touching.has((blame.culprit(asked, offender), cells[index]))
   }
 }
+
+test "a warp stays weakened only if its full strength would spoil a cell" (
+  side: Side,
+  samples: [Sample; 3],
+  window: Window,
+) {
+  asked = plan_of(side, samples, window)
+  eased = easing.ease(asked).plan
+  for index, warp in asked.warps {
+    if eased.warps[index] == warp { continue }
+    var restored = copy eased
+    restored.warps[index] = warp
+    expect not offending_cells(model_of(restored)).is_empty()
+  }
+}
