@@ -145,6 +145,9 @@ test "the wall is painted as the model says, and no cell offends" (
   }
 
   expect outcome.cells.size == shown_cells.size
+  shown = pixels.values().filter(pixel => pixel.is_shown)
+  expect design.count(:first) == shown.count(pixel => (pixel.cell.0 + pixel.cell.1) % 2 == 0)
+  expect design.count(:first) + design.count(:second) == shown.size
 }
 
 // Easing one warp moves the cells of the others, so a warp may come to touch an offender only in a

@@ -1,9 +1,41 @@
 #!/bin/sh
-# Tries the built program, $PROGRAM, in an empty folder.
+# Tries the built program, $PROGRAM, at real sizes. It runs in an empty folder.
 set -eu
 
-echo 'wall 600 300' > plan
-"$PROGRAM" plan out > printed
-grep -q 'Wall: 600 x 300 mm' printed
-test -s out/design.svg
-"$PROGRAM" --help | grep -q usage
+expect_line() {
+  grep -qF -- "$1" printed || { echo "expected '$1', but got: $(cat printed)"; exit 1; }
+}
+
+"$PROGRAM" --help > printed
+expect_line usage
+
+"$PROGRAM" "$(dirname "$0")/../examples/hoop.mural" hoop > printed
+cmp printed hoop/report.txt
+expect_line 'Weakened 2 of 5 warps'
+expect_line 'openings     2.850 m2'
+test "$(ls hoop/panel-*.svg | wc -l)" -eq 24
+
+# The side of a warehouse, in 90 million pixels.
+cat > plan <<END
+wall 30000 12000
+cell 400
+brush 50
+pixel 2
+panel 4000 4000
+ring at 20000 6000 radius 4500 width 2400 strength 110
+END
+"$PROGRAM" plan warehouse > printed
+expect_line 'in 15000 x 6000 pixels'
+expect_line 'ring from 110% to 96%'
+expect_line 'Panels: 24,'
+
+# The highest strengths and the largest radius scatter cells everywhere, and still have to settle.
+cat > plan <<END
+wall 400 200
+cell 60
+swell at -500000 150 radius 1000000 strength 10000
+pinch at 0 0 radius 1000000 strength 10000
+twist at 200 100 radius 150 degrees -10000
+END
+"$PROGRAM" plan extreme > printed
+expect_line 'Weakened 3 of 3 warps'
