@@ -47,3 +47,23 @@ test "a warp that only takes pixels from a cell is still eased" {
   expect outcome.warps[0].strength < 170
   expect outcome.cells.size == 100 and outcome.cells.all(each => each.width == 3)
 }
+
+type Small = Int where 1 <= it <= 9
+
+// Easing relies on this to end.
+test "the plain board has no offenders at the smallest cell that's accepted" (
+  pixel: Small,
+  spare: Small,
+  width: Small,
+) {
+  brush = 3 * pixel + spare - 1
+  var accepted = 0
+  for cell in brush..brush + 3 * pixel {
+    text = "wall {width * 13} 50\npixel {pixel}\nbrush {brush}\ncell {cell}"
+    asked = plan.parse(text) catch plan.Mistake(_) { continue }
+    expect inspect(asked, []).offenders.is_empty()
+    accepted += 1
+  }
+
+  expect accepted > 0
+}
