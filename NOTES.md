@@ -20,3 +20,23 @@ SPEC.md leaves these open. Each has the answer that the program gives today.
 4. I'm told of every warp that was changed, and by how much.
 5. The panels fit back together into the design, with no pixel missing or repeated.
 6. Doors and windows get no paint, and the areas of the colors add up to the rest of the wall.
+
+## Other rules
+- An offending cell is blamed on one warp: one that folds it if there is one, or else the one that
+  squeezes it most. A warp touches a cell if it reaches a pixel in the cell or next to it.
+- A warp is weakened as a whole, a sixteenth at a time. It ends at the first step where nothing is
+  blamed on it, which may be less than the most that could be painted.
+- If a weakened warp can have its full strength back once the others are eased, it gets it, and
+  isn't reported.
+- The report gives each warp's whole change, and the cell that forced its last step.
+- A cell that doesn't show at all never offends. One that does is measured up to one plain cell's
+  side beyond the wall's edge.
+- A cell's width is an odd number of pixels, rounded down. A plan whose plain cells are too small
+  for the brush is refused, since no easing could mend that.
+- A pixel belongs to the wall, the opening and the cell that its center is in. Areas count pixels.
+- A panel's size is rounded down to whole pixels, and the top and right panels take what's left. A
+  panel that's all door or window is still saved.
+- Openings have to be inside the wall, and may overlap. A warp's center may be off the wall.
+- A length is at most 1,000,000 mm, a strength or an angle 10,000, and the zoom 1,000. A ring's
+  width is at most twice its radius. Only memory limits the number of pixels.
+- A run that would replace its own plan is refused, and exits with 2.
