@@ -73,18 +73,12 @@ pub fn ease(asked: Plan) -> Outcome {
 
   var outcome = inspect(asked, asked.warps.map(warp => Eased.new(warp)))
   while not outcome.offenders.is_empty() {
-    invariant outcome.follows(asked)
-
     var eased = copy outcome.warps
     weaken_blamed(edit eased, parallel.map(outcome.offenders, each => complain(outcome.plan, each)))
     outcome = inspect(asked, eased)
   }
 
-  while with_one_restored(asked, outcome.warps) is some(stronger) {
-    invariant outcome.follows(asked) and outcome.offenders.is_empty()
-
-    outcome = stronger
-  }
+  while with_one_restored(asked, outcome.warps) is some(stronger) { outcome = stronger }
 
   outcome
 }

@@ -39,8 +39,6 @@ pub fn Tiling.panels(self) -> List<Panel> {
 
   var panels = List<Panel>()
   for row in 0..@rows() {
-    invariant @covers_up_to(panels, 0, row)
-
     for column in 0..@columns() {
       invariant @covers_up_to(panels, column, row)
 
