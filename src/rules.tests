@@ -1,5 +1,4 @@
 // Checks the rules in NOTES.md on generated plans, against a plain model that looks at every pixel.
-// The model shares only the warps' formulas with the program.
 import ./blame
 import ./board { Paint, Point }
 import ./easing
@@ -9,6 +8,7 @@ import ./picture
 import ./plan { Opening, Plan }
 import ./survey
 import ./tracing
+import ./warp_model { Origin, rounding }
 import ./warps { Warp }
 
 // Pixels are 1 mm, so that lengths and pixels are the same numbers.
@@ -54,17 +54,27 @@ type Pair = (Int, Int)
 
 data Pixel { cell: Pair, is_shown: Bool, is_folded: Bool, reached_by: List<Int> }
 
+// A warp may carry a pixel's center right onto a cell's side, a rim or the edge of a fold. Either
+// answer is right then, so the program's is taken, provided that it comes from the same place.
+fn settled_origin(asked: Plan, center: Point) -> Origin {
+  origin = warp_model.origin_of(asked.warps, center)
+  side = F64(asked.cell)
+  is_on_side =
+    [origin.point.x, origin.point.y].any(at => (at - (at / side).round() * side).abs() < rounding)
+  if origin.steps.is_empty() or not (is_on_side or origin.is_close_call) { return origin }
+  traced = warp_model.traced_by_program(asked.warps, center)
+  expect (traced.point - origin.point).length() < rounding
+  if origin.is_close_call { traced } else { Origin { ..origin, point: traced.point } }
+}
+
 fn model_of(asked: Plan) -> Map<Pair, Pixel> {
   var pixels = Map<Pair, Pixel>()
   for y in -asked.cell..wall_height + asked.cell {
     for x in -asked.cell..wall_width + asked.cell {
-      var is_folded = false, reached_by = List<Int>()
-      center = Point { x: F64(x) + 0.5, y: F64(y) + 0.5 }
-      source = warps.trace_back(asked.warps, center, (index, effect) => {
-        reached_by.push(index)
-        if effect.is_folded { is_folded = true }
-      })
-
+      origin = settled_origin(asked, Point { x: F64(x) + 0.5, y: F64(y) + 0.5 })
+      source = origin.point
+      is_folded = origin.steps.any(step => step.is_folded)
+      reached_by = origin.steps.map(step => step.warp)
       side = F64(asked.cell)
       cell =
         ((source.x / side).floor().to_int_clamped(), (source.y / side).floor().to_int_clamped())

@@ -1,4 +1,5 @@
 import ./helpers { AnyKind }
+import ./warp_model
 
 fn warp(kind: Kind, strength: Strength) -> Warp {
   Warp { line: 1, kind, x: 1000, y: 500, radius: 100, strength }
@@ -66,5 +67,58 @@ test "the squeeze and the folds agree with how nearby points move" (kind: AnyKin
     expect effect.squeeze.is_near(squeeze, 0.01)
     if area < -0.001 { expect effect.is_folded }
     if strength < 100 { expect not effect.is_folded }
+  }
+}
+
+// Returns false if it was too close a call to compare more than the source.
+fn compare_with_model(warps: [Warp], point: Point) -> Bool {
+  traced = warp_model.traced_by_program(warps, point)
+  modeled = warp_model.origin_of(warps, point)
+  expect (traced.point - modeled.point).length() < warp_model.rounding
+  if modeled.is_close_call { return false }
+  expect traced.steps.map(step => (step.warp, step.is_folded))
+    == modeled.steps.map(step => (step.warp, step.is_folded))
+  for at, step in traced.steps {
+    expect (step.squeeze - modeled.steps[at].squeeze).abs() < 0.001
+  }
+
+  true
+}
+
+test "one warp reaches and folds the points that the model says, even on its rims" {
+  strength = each(0, 1, 99, 100, 101, 250, max_strength)
+  kind = each(AnyKind.all)
+  for radius in 1..=6 {
+    for width in [1, radius, 2 * radius] {
+      warps = [Warp { line: 1, kind: kind.of_width(width), x: 2, y: -1, radius, strength }]
+      for x in -26..30 {
+        for y in -2..8 {
+          expect compare_with_model(warps, Point { x: F64(x) / 2.0, y: F64(y) / 2.0 })
+        }
+      }
+    }
+  }
+}
+
+type Near = Int where -12 <= it <= 12
+type Extent = Int where 1 <= it <= 30
+type Signed = Int where -600 <= it <= 600
+
+data Sample { kind: AnyKind, x: Near, y: Near, radius: Extent, width: Extent, strength: Signed }
+
+test "several warps are undone as the model says" (samples: [Sample; 4]) {
+  warps = samples.map(sample => Warp {
+    line: 1,
+    kind: sample.kind.of_width(min(sample.width, 2 * sample.radius)),
+    x: sample.x,
+    y: sample.y,
+    radius: sample.radius,
+    strength: if sample.kind == :twist { sample.strength } else { sample.strength.abs() },
+  })
+
+  for x in -12..=12 {
+    for y in -12..=12 {
+      _ = compare_with_model(warps, Point { x: 1.5 * F64(x), y: 1.5 * F64(y) })
+    }
   }
 }
