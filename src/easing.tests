@@ -17,6 +17,12 @@ test "a fold is eased by no more than it takes" {
   expect strengths_of(["swell at 150 150 radius 140 strength 120"]) == [98]
 }
 
+test "rounding doesn't fold a pinch at full strength" {
+  // The pixel at 201 201 is a hair from two thirds of the radius, where the pinch is flattest.
+  asked = plan.parse("wall 400 400\ncell 700\npinch at -1230 -4880 radius 7918 strength 100")
+  expect ease(asked).plan == asked
+}
+
 test "warps that are elsewhere, or gentle, keep their strength" {
   [far, gentle, harsh] = strengths_of([
     "pinch at 480 150 radius 100 strength 60",

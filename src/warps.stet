@@ -101,8 +101,11 @@ fn dome(t: F64, amount: F64) -> Profile {
   Profile { scale, slope: scale + amount * t * t / (sphere_height * cap_height) }
 }
 
-// The 3 makes it start to fold at an amount of 1, as a dome does.
+// The 3 makes it start to fold at an amount of 1, as a dome does. The slope is written around a
+// square, so that rounding can't take it below 0 any sooner.
 fn funnel(t: F64, amount: F64) -> Profile {
   pull = 3.0 * amount * (1.0 - t)
-  Profile { scale: 1.0 + pull * (1.0 - t), slope: 1.0 + pull * (1.0 - 3.0 * t) }
+  past_flattest = 3.0 * t - 2.0
+  slope = 1.0 - amount + amount * past_flattest * past_flattest
+  Profile { scale: 1.0 + pull * (1.0 - t), slope }
 }
