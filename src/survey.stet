@@ -67,7 +67,7 @@ fn paintable_spans(plan: Plan, y: Int) -> List<Span> {
   if y < 0 or y >= plan.rows() { return [] }
   holes = plan.openings
     .map(opening => plan.pixels_in(opening))
-    .filter(hole => hole.bottom <= y < hole.top)
+    .filter(hole => hole.bottom <= y < hole.top and hole.width() > 0)
   var spans = List<Span>(), start = 0
   for hole in holes.sorted_by(each => each.left) {
     if start < hole.left { spans.push(Span { start, end: hole.left }) }

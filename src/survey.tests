@@ -14,6 +14,11 @@ test "a cell that an edge cuts to a scrap is measured whole" {
     == [(0, 0), (3, 0), (3, 1)]
 }
 
+test "an opening that's too thin to have a pixel cuts no cell" {
+  cells = measured("wall 100 100\ncell 100\ndoor left 50 width 1 height 60")
+  expect cells.map(each => each.is_cut) == [false]
+}
+
 test "a cell's place is on the part of it that shows" {
   text = "wall 50 50\ncell 100\ndoor left 0 width 50 height 20"
   expect measured(text).map(each => each.place(plan.parse(text))) == [Point { x: 25.0, y: 35.0 }]
