@@ -1,0 +1,78 @@
+// Small plans for generated tests. Lengths are drawn in tenths of a pixel, so that a plan has few
+// pixels at any scale, and its edges fall anywhere within them.
+import ./helpers { AnyKind }
+import ./plan { Plan }
+
+type PixelSide = Int where 1 <= it <= 10
+type WallWidth = Int where 10 <= it <= 400
+type WallHeight = Int where 10 <= it <= 300
+type Brush = Int where 30 <= it <= 70
+type Spare = Int where 0 <= it <= 90
+type Radius = Int where 10 <= it <= 250
+type Strength = Int where -400 <= it <= 400
+type Percent = Int where 0 <= it <= 100
+
+// A percentage of the wall's width or height. A warp's center may be off the wall.
+type Place = Int where -20 <= it <= 120
+
+data SampleWarp {
+  kind: AnyKind,
+  x: Place,
+  y: Place,
+  radius: Radius,
+  tube: Percent,
+  strength: Strength,
+}
+
+data SampleOpening { is_door: Bool, left: Percent, sill: Percent, width: Percent, height: Percent }
+
+type SampleOpenings = List<SampleOpening> where it.size <= 3
+
+pub data Sample {
+  pixel: PixelSide,
+  width: WallWidth,
+  height: WallHeight,
+  brush: Brush,
+  spare: Spare,  // how much larger a cell is than the smallest that suits the brush
+  openings: SampleOpenings,
+  warps: [SampleWarp; 3],
+}
+
+pub fn Sample.plan(self) -> Plan { plan.parse(@text()) }
+
+pub fn Sample.text(self) -> Text {
+  brush = @mm(@brush)
+  smallest_cell = (brush.ceil_div(@pixel) | 1) * @pixel
+  var lines: List<Text> = [
+    "wall {@mm(@width)} {@mm(@height)}",
+    "pixel {@pixel}",
+    "brush {brush}",
+    "cell {smallest_cell + @mm(@spare)}",
+  ]
+  for opening in @openings { lines.push(@opening_line(opening)) }
+  for warp in @warps { lines.push(@warp_line(warp)) }
+  lines.join("\n")
+}
+
+fn Sample.mm(self, tenths: Int) -> Int { tenths * @pixel / 10 }
+
+fn Sample.opening_line(self, opening: SampleOpening) -> Text {
+  left = (@mm(@width) - 1) * opening.left / 100
+  sill = if opening.is_door { 0 } else { (@mm(@height) - 1) * opening.sill / 100 }
+  width = max((@mm(@width) - left) * opening.width / 100, 1)
+  height = max((@mm(@height) - sill) * opening.height / 100, 1)
+  start = if opening.is_door { "door left {left}" } else { "window left {left} sill {sill}" }
+  "{start} width {width} height {height}"
+}
+
+fn Sample.warp_line(self, warp: SampleWarp) -> Text {
+  radius = @mm(warp.radius)
+  rest = match warp.kind {
+    :swell | :pinch => "strength {warp.strength.abs()}"
+    :ring => "width {max(2 * radius * warp.tube / 100, 1)} strength {warp.strength.abs()}"
+    :twist => "degrees {warp.strength}"
+  }
+
+  center = "{@mm(@width) * warp.x / 100} {@mm(@height) * warp.y / 100}"
+  "{warp.kind.name} at {center} radius {radius} {rest}"
+}

@@ -1,0 +1,139 @@
+// A plain model of the wall, which looks at every pixel and measures in millimeters.
+import ./board { Cell, Paint, Point }
+import ./flaws { Flaw }
+import ./plan { Plan }
+import ./warp_model { Origin, Step, rounding }
+
+pub data Pixel { cell: Cell, is_on_wall: Bool, is_shown: Bool, steps: List<Step> }
+
+// The pixels go `margin` beyond each edge. Their rows go upward.
+pub data Wall { plan: Plan, margin: Int, pixels: List<List<Pixel>> }
+
+// A pixel's column and row in `pixels`.
+type Spot = (Int, Int)
+
+pub fn Wall.of(plan: Plan) -> Wall {
+  margin = first_count(count => count * plan.pixel >= plan.cell)
+  columns = first_count(count => center(plan, count) >= F64(plan.width))
+  rows = first_count(count => center(plan, count) >= F64(plan.height))
+  pixels = List.filled_by(rows + 2 * margin, y => {
+    List.filled_by(columns + 2 * margin, x => pixel_at(plan, x - margin, y - margin))
+  })
+
+  Wall { plan, margin, pixels }
+}
+
+fn first_count(is_enough: fn(Int) -> Bool) -> Int {
+  var count = 0
+  while not is_enough(count) { count += 1 }
+  count
+}
+
+fn center(plan: Plan, index: Int) -> F64 { F64((2 * index + 1) * plan.pixel) / 2.0 }
+
+fn pixel_at(plan: Plan, column: Int, row: Int) -> Pixel {
+  (x, y) = (center(plan, column), center(plan, row))
+  origin = settled_origin(plan, Point { x, y })
+  cell = Cell {
+    column: origin.point.x.floor().to_int_clamped().floor_div(plan.cell),
+    row: origin.point.y.floor().to_int_clamped().floor_div(plan.cell),
+  }
+
+  is_on_wall = 0.0 <= x < F64(plan.width) and 0.0 <= y < F64(plan.height)
+  is_open = plan.openings.any(hole => {
+    0.0 <= x - F64(hole.left) < F64(hole.width) and 0.0 <= y - F64(hole.sill) < F64(hole.height)
+  })
+
+  Pixel { cell, is_on_wall, is_shown: is_on_wall and not is_open, steps: origin.steps }
+}
+
+// A warp may carry a pixel's center right onto a cell's side, a rim or the edge of a fold. Either
+// answer is right then, so the program's is taken, provided that it comes from the same place.
+fn settled_origin(plan: Plan, point: Point) -> Origin {
+  origin = warp_model.origin_of(plan.warps, point)
+  side = F64(plan.cell)
+  is_on_side =
+    [origin.point.x, origin.point.y].any(at => (at - (at / side).round() * side).abs() < rounding)
+  if origin.steps.is_empty() or not (is_on_side or origin.is_close_call) { return origin }
+  traced = warp_model.traced_by_program(plan.warps, point)
+  expect (traced.point - origin.point).length() < rounding
+  if origin.is_close_call { traced } else { Origin { ..origin, point: traced.point } }
+}
+
+// The design's rows, from the floor up.
+pub fn Wall.paints(self) -> List<List<Paint>> {
+  @pixels
+    .map(row => row.filter(pixel => pixel.is_on_wall).map(pixel => pixel.paint()))
+    .filter(row => not row.is_empty())
+}
+
+fn Pixel.paint(self) -> Paint {
+  if not @is_shown { :bare } else if (@cell.column + @cell.row) % 2 == 0 { :first } else { :second }
+}
+
+// Returns all the pixels of each cell that shows.
+pub fn Wall.cells(self) -> Map<Cell, List<Spot>> {
+  var cells = Map<Cell, List<Spot>>()
+  for y, row in @pixels {
+    for x, pixel in row { cells.get_or_insert(pixel.cell, []).push((x, y)) }
+  }
+
+  cells.retain((_, spots) => spots.any(((x, y)) => @pixels[y][x].is_shown))
+  cells
+}
+
+fn Wall.cell_at(self, x: Int, y: Int) -> Cell? { (try @pixels.get(y)).get(x)?.cell }
+
+// Tries ever wider brushes at each of the cell's pixels, and returns millimeters.
+pub fn Wall.width_of(self, cell: Cell, spots: [Spot]) -> Int {
+  too_wide = first_count(half => not spots.any(((x, y)) => @has_room(cell, x, y, 2 * half + 1)))
+  (2 * too_wide - 1) * @plan.pixel
+}
+
+fn Wall.has_room(self, cell: Cell, x: Int, y: Int, diameter: Int) -> Bool {
+  half = diameter / 2
+  for dy in -half..=half {
+    for dx in -half..=half {
+      is_under_brush = 4 * (dx * dx + dy * dy) <= diameter * diameter
+      if is_under_brush and @cell_at(x + dx, y + dy) != cell { return false }
+    }
+  }
+
+  true
+}
+
+pub fn Wall.offenders(self) -> Map<Cell, Flaw> {
+  Map.of_pairs(@cells().filter_map((cell, spots) => (cell, try @flaw_of(cell, spots))))
+}
+
+const around: [Spot; 8] = [(1, 0), (0, 1), (-1, 0), (0, -1), (1, 1), (1, -1), (-1, 1), (-1, -1)]
+
+fn Wall.flaw_of(self, cell: Cell, spots: [Spot]) -> Flaw? {
+  if spots.any(((x, y)) => @pixels[y][x].steps.any(step => step.is_folded)) { return :folded }
+  width = @width_of(cell, spots)
+  if width < @plan.brush { return :narrow(width) }
+
+  var seam_lengths = Map<Cell, Int>()
+  for (x, y) in spots {
+    for (dx, dy) in around {
+      other = @cell_at(x + dx, y + dy) else continue
+      apart = ((other.column - cell.column).abs(), (other.row - cell.row).abs())
+      if apart.0 > 1 or apart.1 > 1 { return :crushed }
+      if apart == (1, 1) and (dx == 0 or dy == 0) {
+        seam_lengths.get_or_insert(other, 0) += @plan.pixel
+      }
+    }
+  }
+
+  if seam_lengths.any((_, length) => length > @plan.brush) { :merged } else { none }
+}
+
+// Returns what the warps do at the pixels in a cell and next to it, even past the margin.
+pub fn Wall.steps_near(self, spots: [Spot]) -> List<Step> {
+  var near = Set.of(spots)
+  for (x, y) in spots {
+    for (dx, dy) in around { near.add((x + dx, y + dy)) }
+  }
+
+  near.keys().flat_map(((x, y)) => pixel_at(@plan, x - @margin, y - @margin).steps)
+}
