@@ -1,14 +1,14 @@
 // Checks the rules in NOTES.md on generated plans, against a plain model that looks at every pixel.
 import ./blame
-import ./board { Paint }
+import ./board { Cell, Paint }
 import ./easing
-import ./flaws { Offender }
+import ./flaws { Flaw }
 import ./picture
-import ./plan { Plan }
 import ./samples { Sample }
 import ./survey
 import ./tracing
 import ./wall_model { Wall }
+import ./warp_model { Step }
 
 test "the wall is painted as the model says, and no cell offends" (sample: Sample) {
   outcome = easing.ease(sample.plan())
@@ -33,22 +33,68 @@ test "cells are measured as the model says" (sample: Sample) {
     }))
 }
 
-fn offenders_in(asked: Plan) -> List<Offender> {
-  traced = tracing.trace(asked)
-  flaws.find(asked, traced, survey.measure(asked, traced))
+data Blamed { warp: Int, cell: Cell, flaw: Flaw }
+
+// Returns the program's blame for one round, after checking it against the model. The model can't
+// choose for itself, since rounding decides between two warps that squeeze a cell equally.
+fn checked_blame(wall: Wall) -> List<Blamed> {
+  traced = tracing.trace(wall.plan)
+  offenders = flaws.find(wall.plan, traced, survey.measure(wall.plan, traced))
+  expect Map.of(offenders, each => (each.measured.cell, each.flaw)) == wall.offenders()
+  cells = wall.cells()
+  offenders.map(offender => {
+    warp = blame.culprit(wall.plan, offender)
+    cell = offender.measured.cell
+    expect deserves_blame(warp, offender.flaw, wall.steps_near(cells[cell]))
+    Blamed { warp, cell, flaw: offender.flaw }
+  })
+}
+
+fn deserves_blame(warp: Int, flaw: Flaw, steps: [Step]) -> Bool {
+  has_fold = steps.any(step => step.is_folded)
+  suspects = Set.of(steps.filter(step => step.is_folded or not has_fold).map(step => step.warp))
+  suspects.has(warp)
+    and suspects.all(other => strain_by(other, flaw, steps) < strain_by(warp, flaw, steps) + 0.001)
+}
+
+fn strain_by(warp: Int, flaw: Flaw, steps: [Step]) -> F64 {
+  squeezes = steps.filter(step => step.warp == warp).map(step => step.squeeze)
+  if flaw is :narrow(_) { return squeezes.sum(squeeze => max(squeeze, 1.0).ln()) }
+  squeezes.max() else panic("a suspect has a step")
+}
+
+test "the model's offenders are found, and only warps that touch them are blamed" (sample: Sample) {
+  _ = checked_blame(Wall.of(sample.plan()))
 }
 
 // Easing one warp moves the cells of the others, so a warp may come to touch an offender only in a
-// later round. This checks one round, from any strengths.
-test "the model's offenders are found, and only warps that touch them are blamed" (sample: Sample) {
+// later round.
+test "each warp ends where the rounds that blame it leave it, or at full strength" (
+  sample: Sample,
+) {
   asked = sample.plan()
-  offenders = offenders_in(asked)
-  wall = Wall.of(asked)
-  expect Map.of(offenders, each => (each.measured.cell, each.flaw)) == wall.offenders()
-  cells = wall.cells()
-  for offender in offenders {
-    culprit = blame.culprit(asked, offender)
-    expect wall.steps_near(cells[offender.measured.cell]).any(step => step.warp == culprit)
+  var wall = Wall.of(asked), last_blamed = Map<Int, (Wall, List<Blamed>)>()
+  loop {
+    blamed = checked_blame(wall)
+    if blamed.is_empty() { break }
+    var weaker = copy wall.plan
+    for warp, cells in blamed.group_by(each => each.warp) {
+      last_blamed[warp] = (wall, cells)
+      strength = weaker.warps[warp].strength
+      weaker.warps[warp].strength = strength * 15 / 16
+    }
+
+    wall = Wall.of(weaker)
+  }
+
+  outcome = easing.ease(asked)
+  for index, warp in outcome.plan.warps {
+    if warp == asked.warps[index] { continue }
+    expect warp == wall.plan.warps[index]
+    reason = outcome.warps[index].reason else panic("a changed warp has a reason")
+    (then, cells) = last_blamed[index]
+    expect reason.strength == then.plan.warps[index].strength
+    expect cells.any(each => each.flaw == reason.flaw and then.shown_at(reason.place) == each.cell)
   }
 }
 

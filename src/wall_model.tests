@@ -31,12 +31,16 @@ fn first_count(is_enough: fn(Int) -> Bool) -> Int {
 
 fn center(plan: Plan, index: Int) -> F64 { F64((2 * index + 1) * plan.pixel) / 2.0 }
 
+fn whole_steps(distance: F64, step: Int) -> Int {
+  distance.floor().to_int_clamped().floor_div(step)
+}
+
 fn pixel_at(plan: Plan, column: Int, row: Int) -> Pixel {
   (x, y) = (center(plan, column), center(plan, row))
   origin = settled_origin(plan, Point { x, y })
   cell = Cell {
-    column: origin.point.x.floor().to_int_clamped().floor_div(plan.cell),
-    row: origin.point.y.floor().to_int_clamped().floor_div(plan.cell),
+    column: whole_steps(origin.point.x, plan.cell),
+    row: whole_steps(origin.point.y, plan.cell),
   }
 
   is_on_wall = 0.0 <= x < F64(plan.width) and 0.0 <= y < F64(plan.height)
@@ -83,6 +87,12 @@ pub fn Wall.cells(self) -> Map<Cell, List<Spot>> {
 }
 
 fn Wall.cell_at(self, x: Int, y: Int) -> Cell? { (try @pixels.get(y)).get(x)?.cell }
+
+// Returns the cell that's painted at this place on the wall.
+pub fn Wall.shown_at(self, place: Point) -> Cell? {
+  pixel = pixel_at(@plan, whole_steps(place.x, @plan.pixel), whole_steps(place.y, @plan.pixel))
+  if pixel.is_shown { pixel.cell } else { none }
+}
 
 // Tries ever wider brushes at each of the cell's pixels, and returns millimeters.
 pub fn Wall.width_of(self, cell: Cell, spots: [Spot]) -> Int {
