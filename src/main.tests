@@ -4,6 +4,10 @@ import sim
 import server/scenarios {
   CommandResult, check_concurrent, read_file, read_file_bytes, run_command, write_file,
 }
+import ./board { Paint }
+import ./plan { Plan }
+import ./samples { Sample }
+import ./wall_model { Wall }
 
 // Runs a test's commands on a machine that has this text in the file "plan".
 fn with_plan(text: Str, scene: fn()) {
@@ -141,6 +145,86 @@ test "the saved panels fit back together into the saved design" with scenarios {
     expect run_command("plan sheets").exit_code == 0
     expect read_svg("sheets/design.svg") == design
     expect reassembled(name => read_svg("sheets/panel-{name}.svg")) == design
+  })
+}
+
+// Edits the plan by the report's entries, as the muralist would.
+fn as_reported(asked: Plan, printed: Str) -> Plan {
+  var reported = copy asked
+  entries = printed.lines().filter(line => line.starts_with("  line "))
+  for entry in entries {
+    numbers = entry.split_in(ascii_set(" :%")).filter_map(word => word.to_int())
+    [line, from, to] = numbers else panic("{entry} isn't an entry")
+    edit warp = reported.warps.first_where(each => each.line == line) else panic("no such warp")
+    expect from == warp.strength and to != from
+    expect entry == match warp.kind {
+      :swell => "  line {line}: swell from {from}% to {to}%"
+      :pinch => "  line {line}: pinch from {from}% to {to}%"
+      :ring(_) => "  line {line}: ring from {from}% to {to}%"
+      :twist => "  line {line}: twist from {from} degrees to {to} degrees"
+    }
+
+    warp.strength = to
+  }
+
+  heading = if entries.is_empty() {
+    "No warp was weakened."
+  } else {
+    "Weakened {entries.size} of 3 warps:"
+  }
+
+  expect printed.lines().has(heading)
+  reported
+}
+
+fn color_of(paint: Paint) -> List<u8> {
+  match paint {
+    :first => [0x14, 0x21, 0x3d]
+    :second => [0xf4, 0xec, 0xd8]
+    :bare => [0x90, 0x90, 0x90]
+  }
+}
+
+fn expect_area(printed: Str, name: Str, pixels: Int, pixel_side: Int) {
+  line = printed.lines().first_where(each => each.starts_with("  {name} ")) else panic("no {name}")
+  [_, area, "m2", count, _] = line.words().list() else panic("{line} isn't an area")
+  expect count == "({pixels.with_commas()}"
+  expect (whole_number(area.replace(".", "")) * 1000 - pixels * pixel_side * pixel_side).abs()
+    <= 500
+}
+
+type PanelShare = Int where 1 <= it <= 3
+
+test "the saved mural is the plan with the printed changes, and has the printed areas" (
+  sample: Sample,
+  format: Format,
+  across: PanelShare,
+  up: PanelShare,
+) with scenarios {
+  asked = sample.plan()
+  panel = "{asked.width / across + asked.pixel} {asked.height / up + asked.pixel}"
+  with_plan("{sample.text()}\npanel {panel}", () => {
+    result = run_command("plan out --format {format.name}")
+    printed = result.stdout
+    expect result.exit_code == 0 and read_file("out/report.txt") == printed
+
+    paints = Wall.of(as_reported(asked, printed)).paints()
+    design = paints.map(row => row.map(paint => color_of(paint)))
+    match format {
+      :svg => {
+        expect read_svg("out/design.svg") == design
+        expect reassembled(name => read_svg("out/panel-{name}.svg")) == design
+      }
+      :ppm => {
+        expect read_ppm("out/design.ppm") == design
+        expect reassembled(name => read_ppm("out/panel-{name}.ppm")) == enlarged(design, 2)
+      }
+    }
+
+    expect read_svg("out/key.svg") == design
+    for (paint, name) in [(Paint.first, "#14213d"), (:second, "#f4ecd8"), (:bare, "openings")] {
+      expect_area(printed, name, paints.sum(row => row.count(each => each == paint)), asked.pixel)
+    }
   })
 }
 
