@@ -18,11 +18,24 @@ pub data Warp { line: Int, kind: Kind, x: Int, y: Int, radius: Int, strength: St
 // the direction that suffers most.
 pub data Effect { source: Point, squeeze: F64, is_folded: Bool }
 
+// Where a point of the wall was before the warps from `first` on were applied.
+pub spec fn undone(warps: [Warp], first: Int, point: Point) -> Point {
+  decreases warps.size - first
+
+  warp = warps.get(first) else return point
+  at = undone(warps, first + 1, point)
+  if warp.reaches(at) { warp.effect_at(at).source } else { at }
+}
+
 // Returns where on the plain board this point of the wall came from, and passes `visit` the index
 // and effect of each warp on the way. The warps are applied in order, so they're undone in reverse.
 pub fn trace_back(warps: [Warp], point: Point, visit: fn(Size, Effect)) -> Point {
+  claim identical(result, undone(warps, 0, point))
+
   var at = point
   for index, warp in reverse warps {
+    invariant identical(at, undone(warps, index, point))
+
     if not warp.reaches(at) { continue }
     effect = warp.effect_at(at)
     visit(index, effect)
