@@ -24,8 +24,12 @@ pub fn Cell.paint(self) -> Paint {
   if @column.floor_mod(2) == @row.floor_mod(2) { :first } else { :second }
 }
 
+pub spec fn Cell.shares_a_side_with(self, other: Cell) -> Bool {
+  (@column - other.column).abs() + (@row - other.row).abs() == 1
+}
+
 pub proof fn cells_that_share_a_side_differ(a: Cell, b: Cell) {
-  require (a.column - b.column).abs() + (a.row - b.row).abs() == 1
+  require a.shares_a_side_with(b)
 
   claim a.paint() != b.paint()
 }

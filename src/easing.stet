@@ -56,6 +56,7 @@ pub data Outcome {
 spec fn Outcome.follows(self, asked: Plan) -> Bool {
   @plan == Plan { ..asked, warps: @plan.warps }
     and @traced == tracing.trace(@plan)
+    and @traced.is_of(@plan)
     and @cells == survey.measure(@plan, @traced)
     and @offenders == flaws.find(@plan, @traced, @cells)
     and @plan.warps.size == asked.warps.size

@@ -54,6 +54,8 @@ pub data Plan {
 // Returns how many pixels have their centers less than this far from the wall's edge. A pixel
 // belongs to whatever its center is in.
 pub fn Plan.pixels_before(self, distance: Size) -> Size {
+  claim (2 * result - 1) * @pixel < 2 * distance <= (2 * result + 1) * @pixel
+
   (2 * distance + @pixel - 1) / (2 * @pixel)
 }
 
@@ -64,7 +66,21 @@ pub fn Plan.center_of(self, x: Int, y: Int) -> Point {
   Point { x: (F64(x) + 0.5) * F64(@pixel), y: (F64(y) + 0.5) * F64(@pixel) }
 }
 
+// The pixel's center is in the opening. Lengths are doubled, to keep them whole.
+pub spec fn Plan.is_inside(self, opening: Opening, x: Int, y: Int) -> Bool {
+  2 * opening.left <= (2 * x + 1) * @pixel < 2 * (opening.left + opening.width)
+    and 2 * opening.sill <= (2 * y + 1) * @pixel < 2 * (opening.sill + opening.height)
+}
+
+pub spec fn Plan.is_open(self, x: Int, y: Int) -> Bool {
+  any opening in @openings { @is_inside(opening, x, y) }
+}
+
 pub fn Plan.pixels_in(self, opening: Opening) -> Rect {
+  claim every x: Int {
+    every y: Int { result.has(x, y) == @is_inside(opening, x, y) }
+  }
+
   Rect {
     left: @pixels_before(opening.left),
     right: @pixels_before(opening.left + opening.width),
