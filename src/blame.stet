@@ -12,8 +12,20 @@ data Strain {
   total: F64 = 0.0,
 }
 
+// A warp touches a cell if it reaches a pixel in it or next to it. Those next to it count because
+// a warp can spoil a cell by taking pixels away, without reaching any that it still has.
+pub spec fn touches(plan: Plan, warp: Int, shape: Shape) -> Bool {
+  any y: Int {
+    any x: Int {
+      shape.is_near(x, y) and warps.acts_on(plan.warps, warp, plan.center_of(x, y))
+    }
+  }
+}
+
 // Returns the index of the warp.
 pub fn culprit(plan: Plan, offender: Offender) -> Size {
+  claim touches(plan, result, offender.measured.shape)
+
   most_responsible(strains_on(plan, offender.measured.shape), offender.flaw)
     else panic("a cell that no warp touches is a plain square, which can't offend")
 }
@@ -41,9 +53,11 @@ fn Strain.is_worse_than(self, other: Strain, flaw: Flaw) -> Bool {
   }
 }
 
-// A warp touches a cell if it reaches a pixel in it or next to it. Those next to it count because
-// a warp can spoil a cell by taking pixels away, without reaching any that it still has.
 fn strains_on(plan: Plan, shape: Shape) -> List<Strain> {
+  claim every index, strain in result {
+    if strain.is_touching { touches(plan, index, shape) }
+  }
+
   var strains = List.filled(plan.warps.size, Strain {})
   for row in shape.grown().rows {
     for span in row.spans {

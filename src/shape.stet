@@ -68,8 +68,25 @@ pub fn overlap(a: [Span], b: [Span]) -> List<Span> {
   shared
 }
 
-// Returns the pixels that are in the shape or next to it, even diagonally.
+// The pixel is in the shape or next to it, even diagonally.
+pub spec fn Shape.is_near(self, x: Int, y: Int) -> Bool {
+  any row in @rows {
+    (row.y - y).abs() <= 1 and any span in row.spans { span.start - 1 <= x <= span.end }
+  }
+}
+
+pub spec fn Shape.is_all_near(self, other: Shape) -> Bool {
+  every row in @rows {
+    every span in row.spans {
+      every x in span.start..span.end { other.is_near(x, row.y) }
+    }
+  }
+}
+
+// Returns the pixels that are near the shape.
 pub fn Shape.grown(self) -> Shape {
+  claim result.is_all_near(self)
+
   var widened = List<(Int, Span)>()
   for row in @rows {
     for span in row.spans {
@@ -79,9 +96,15 @@ pub fn Shape.grown(self) -> Shape {
     }
   }
 
+  prove every each in widened {
+    every x in each.1.start..each.1.end { @is_near(x, each.0) }
+  }
+
   widened.sort_by(((y, span)) => (y, span.start))
   var grown = Shape {}
   for (y, span) in widened {
+    invariant grown.is_all_near(self)
+
     if edit grown.rows.last() is some(row)
         and row.y == y
         and edit row.spans.last() is some(last)

@@ -27,6 +27,11 @@ pub spec fn undone(warps: [Warp], first: Int, point: Point) -> Point {
   if warp.reaches(at) { warp.effect_at(at).source } else { at }
 }
 
+// The warp at `index` reaches this point of the wall, once the later ones are undone.
+pub spec fn acts_on(warps: [Warp], index: Int, point: Point) -> Bool {
+  warps.get(index) is some(warp) and warp.reaches(undone(warps, index + 1, point))
+}
+
 // Returns where on the plain board this point of the wall came from, and passes `visit` the index
 // and effect of each warp on the way. The warps are applied in order, so they're undone in reverse.
 pub fn trace_back(warps: [Warp], point: Point, visit: fn(Size, Effect)) -> Point {
