@@ -67,21 +67,94 @@ spec fn Outcome.follows(self, asked: Plan) -> Bool {
     }
 }
 
+spec fn offenders_in(plan: Plan) -> [Offender] {
+  traced = tracing.trace(plan)
+  flaws.find(plan, traced, survey.measure(plan, traced))
+}
+
+spec fn touches_an_offender(plan: Plan, warp: Int) -> Bool {
+  any offender in offenders_in(plan) { blame.touches(plan, warp, offender.measured.shape) }
+}
+
+// All that happens in a round is that some warps which touch an offending cell get weaker.
+spec fn is_fair_round(before: Plan, after: Plan) -> Bool {
+  after == Plan { ..before, warps: after.warps }
+    and after.warps.size == before.warps.size
+    and every index, warp in after.warps {
+      was = before.warps[index]
+      warp == was
+        or (warp == Warp { ..was, strength: warp.strength }
+          and warp.strength.abs() < was.strength.abs()
+          and touches_an_offender(before, index))
+    }
+}
+
+// The plans that easing went through, in order.
+spec data Drafts { plans: List<Plan> }
+
+spec fn Drafts.lead(self, from: Plan, to: Plan) -> Bool {
+  @plans.first() == from
+    and @plans.last() == to
+    and every at in 1..@plans.size { is_fair_round(@plans[at - 1], @plans[at]) }
+}
+
+// Each warp is as it was asked for, or as the draft has it.
+spec fn is_mix_of(plan: Plan, asked: Plan, draft: Plan) -> Bool {
+  every index, warp in plan.warps {
+    warp == asked.warps.get(index) or warp == draft.warps.get(index)
+  }
+}
+
 // This ends because every round weakens some warp, and the plain board has no flaws.
 pub fn ease(asked: Plan) -> Outcome {
   claim result.offenders.is_empty()
   claim result.follows(asked)
 
-  var outcome = inspect(asked, asked.warps.map(warp => Eased.new(warp)))
-  while not outcome.offenders.is_empty() {
-    var eased = copy outcome.warps
-    weaken_blamed(edit eased, parallel.map(outcome.offenders, each => complain(outcome.plan, each)))
-    outcome = inspect(asked, eased)
+  // A plan with no offending cell is left alone.
+  claim if offenders_in(asked).is_empty() { result.plan == asked }
+
+  // Whatever strength a warp has lost, it lost in rounds in which it touched an offending cell.
+  claim any drafts: Drafts {
+    drafts.plans.last() is some(last)
+      and drafts.lead(asked, last)
+      and is_mix_of(result.plan, asked, last)
   }
 
-  while with_one_restored(asked, outcome.warps) is some(stronger) { outcome = stronger }
+  var outcome = inspect(asked, asked.warps.map(warp => Eased.new(warp)))
+  prove outcome.plan == asked
+  spec var drafts = Drafts { plans: [asked] }
+  while not outcome.offenders.is_empty() {
+    invariant outcome.follows(asked)
+    invariant drafts.lead(asked, outcome.plan)
+    invariant if offenders_in(asked).is_empty() { outcome.plan == asked }
 
+    outcome = after_a_round(asked, outcome)
+    spec drafts = Drafts { plans: drafts.plans + [outcome.plan] }
+  }
+
+  spec weakest = outcome.plan
+  while with_one_restored(asked, outcome) is some(stronger) {
+    invariant outcome.follows(asked) and outcome.offenders.is_empty()
+    invariant is_mix_of(outcome.plan, asked, weakest)
+
+    outcome = stronger
+  }
+
+  prove drafts.lead(asked, weakest)
   outcome
+}
+
+fn after_a_round(asked: Plan, outcome: Outcome) -> Outcome {
+  proved require outcome.follows(asked)
+
+  claim result.follows(asked)
+  claim is_fair_round(outcome.plan, result.plan)
+
+  complaints = parallel.map(outcome.offenders, each => complain(outcome.plan, each))
+  prove every complaint in complaints { touches_an_offender(outcome.plan, complaint.warp) }
+  var eased = copy outcome.warps
+  weaken_blamed(edit eased, complaints)
+  inspect(asked, eased)
 }
 
 spec fn are_from(warps: [Eased], asked: Plan) -> Bool {
@@ -93,6 +166,7 @@ fn inspect(asked: Plan, warps: [Eased]) -> Outcome {
   proved require are_from(warps, asked)
 
   claim result.follows(asked)
+  claim identical(result.warps, warps)
 
   plan = Plan { ..asked, warps: warps.map(each => each.warp()) }
   traced = tracing.trace(plan)
@@ -103,23 +177,26 @@ fn inspect(asked: Plan, warps: [Eased]) -> Outcome {
 
 // A warp may have been blamed only while another was still too strong. This finds one that can have
 // all its strength back.
-fn with_one_restored(asked: Plan, warps: [Eased]) -> Outcome? {
-  proved require are_from(warps, asked)
+fn with_one_restored(asked: Plan, outcome: Outcome) -> Outcome? {
+  proved require outcome.follows(asked)
 
-  claim if result is some(outcome) { outcome.follows(asked) and outcome.offenders.is_empty() }
+  claim if result is some(stronger) { stronger.follows(asked) and stronger.offenders.is_empty() }
+  claim if result is some(stronger) { is_mix_of(stronger.plan, asked, outcome.plan) }
 
-  for index, eased in warps {
+  for index, eased in outcome.warps {
     if eased.reason is none { continue }
-    var restored = copy warps
+    var restored = copy outcome.warps
     restored[index] = Eased.new(eased.asked)
-    outcome = inspect(asked, restored)
-    if outcome.offenders.is_empty() { return outcome }
+    stronger = inspect(asked, restored)
+    if stronger.offenders.is_empty() { return stronger }
   }
 
   none
 }
 
 fn complain(plan: Plan, offender: Offender) -> Complaint {
+  claim blame.touches(plan, result.warp, offender.measured.shape)
+
   Complaint {
     warp: blame.culprit(plan, offender),
     flaw: offender.flaw,
@@ -131,6 +208,7 @@ fn complain(plan: Plan, offender: Offender) -> Complaint {
 fn weaken_blamed(edit warps: [Eased], complaints: [Complaint]) {
   claim every index, eased in warps {
     eased.asked == (old warps)[index].asked
+      and eased.strength.abs() <= (old warps)[index].strength.abs()
       and (eased.strength != (old warps)[index].strength)
         == complaints.any(complaint => complaint.warp == index)
   }
