@@ -105,6 +105,15 @@ spec fn is_mix_of(plan: Plan, asked: Plan, draft: Plan) -> Bool {
   }
 }
 
+// Giving any one weakened warp all its strength back would make some cell offend.
+spec fn needs_each_change(plan: Plan, asked: Plan) -> Bool {
+  every index, warp in plan.warps {
+    if asked.warps.get(index) is some(full) and full != warp {
+      not offenders_in(Plan { ..plan, warps: plan.warps.with_item_at(index, full) }).is_empty()
+    }
+  }
+}
+
 // This ends because every round weakens some warp, and the plain board has no flaws.
 pub fn ease(asked: Plan) -> Outcome {
   claim result.offenders.is_empty()
@@ -119,6 +128,8 @@ pub fn ease(asked: Plan) -> Outcome {
       and drafts.lead(asked, last)
       and is_mix_of(result.plan, asked, last)
   }
+
+  claim needs_each_change(result.plan, asked)
 
   var outcome = inspect(asked, asked.warps.map(warp => Eased.new(warp)))
   prove outcome.plan == asked
@@ -182,12 +193,15 @@ fn with_one_restored(asked: Plan, outcome: Outcome) -> Outcome? {
 
   claim if result is some(stronger) { stronger.follows(asked) and stronger.offenders.is_empty() }
   claim if result is some(stronger) { is_mix_of(stronger.plan, asked, outcome.plan) }
+  claim if result is none { needs_each_change(outcome.plan, asked) }
 
   for index, eased in outcome.warps {
     if eased.reason is none { continue }
     var restored = copy outcome.warps
     restored[index] = Eased.new(eased.asked)
     stronger = inspect(asked, restored)
+    prove stronger.plan
+      == Plan { ..outcome.plan, warps: outcome.plan.warps.with_item_at(index, asked.warps[index]) }
     if stronger.offenders.is_empty() { return stronger }
   }
 
