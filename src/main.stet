@@ -19,6 +19,21 @@ Options is cli.Cli { plan as "PLAN", folder as "FOLDER", format as "--format" }
 type Failure = bad_plan(Mistake) | unusable_input(Text)
 
 fn run(options: Options) {
+  // The saved design shows the eased plan, and the saved report has all that easing changed.
+  claim before output.save(_, _, used, design, summary) {
+    any easing.ease(asked) returned outcome {
+      (any plan.parse returned parsed { parsed == asked })
+        and used == outcome.plan
+        and design.shows(used)
+        and report.tells_each_change(summary, asked, used)
+    }
+  }
+
+  // That same report is printed.
+  claim if succeeds {
+    any output.save(_, _, _, _, summary) returned _ { io.printed() == summary.bytes }
+  }
+
   file = options.plan.path()
   folder = options.folder.path()
   text = io.read_text(file) catch e { fail Failure.unusable_input("{e}") }

@@ -5,8 +5,35 @@ import ./easing { Eased, Outcome }
 import ./picture { Picture }
 import ./plan { Plan }
 import ./survey { Measured }
+import ./warps { Warp }
+
+// The text has a line for each warp that differs between the plans, with both of its strengths.
+pub spec fn tells_each_change(text: [u8], asked: Plan, used: Plan) -> Bool {
+  used.warps.size == asked.warps.size and every index, warp in asked.warps {
+    if used.warps[index] != warp { text.contains(change_line(warp, used.warps[index].strength)) }
+  }
+}
+
+spec fn change_line(warp: Warp, now: Int) -> [u8] {
+  match warp.kind {
+    :swell => "  line {warp.line}: swell from {warp.strength}% to {now}%\n"
+    :pinch => "  line {warp.line}: pinch from {warp.strength}% to {now}%\n"
+    :ring(_) => "  line {warp.line}: ring from {warp.strength}% to {now}%\n"
+    :twist => "  line {warp.line}: twist from {warp.strength} degrees to {now} degrees\n"
+  }
+}
+
+spec fn lists_changes(text: [u8], warps: [Eased]) -> Bool {
+  every eased in warps {
+    if eased.strength != eased.asked.strength {
+      text.contains(change_line(eased.asked, eased.strength))
+    }
+  }
+}
 
 pub fn describe(outcome: Outcome, design: Picture) -> Text {
+  claim lists_changes(result, outcome.warps)
+
   plan = outcome.plan
   """
     Wall: {plan.width} x {plan.height} mm, in {design.width} x {design.height()} pixels
@@ -19,6 +46,8 @@ pub fn describe(outcome: Outcome, design: Picture) -> Text {
 }
 
 fn changes(warps: [Eased]) -> Text {
+  claim lists_changes(result, warps)
+
   entries = warps.filter_map(eased => change_to(eased))
   if entries.is_empty() { return "No warp was weakened.\n" }
   "Weakened {entries.size} of {warps.size.with_noun("warp", "warps")}:\n{entries.join("")}"
@@ -26,6 +55,9 @@ fn changes(warps: [Eased]) -> Text {
 
 fn change_to(eased: Eased) -> Text? {
   claim (result is not none) == (eased.strength != eased.asked.strength)
+  claim if result is some(entry) {
+    entry.bytes.starts_with(change_line(eased.asked, eased.strength))
+  }
 
   reason = try eased.reason
   warp = eased.asked
