@@ -193,6 +193,14 @@ fn expect_area(printed: Str, name: Str, pixels: Int, pixel_side: Int) {
     <= 500
 }
 
+fn cells_line(wall: Wall) -> Text {
+  cells = wall.cells()
+  if cells.is_empty() { return "Cells: none" }
+  widths = cells.map((cell, spots) => wall.width_of(cell, spots)).sorted()
+  range = "from {widths[0]} to {widths[widths.size - 1]} mm wide"
+  "Cells: {cells.size}, {range}, of which edges cut {cells.count((_, spots) => wall.is_cut(spots))}"
+}
+
 type PanelShare = Int where 1 <= it <= 3
 
 test "the saved mural is the plan with the printed changes, and has the printed areas" (
@@ -208,7 +216,10 @@ test "the saved mural is the plan with the printed changes, and has the printed 
     printed = result.stdout
     expect result.exit_code == 0 and read_file("out/report.txt") == printed
 
-    paints = Wall.of(as_reported(asked, printed)).paints()
+    wall = Wall.of(as_reported(asked, printed))
+    expect wall.offenders().is_empty()
+    expect printed.lines().has(cells_line(wall))
+    paints = wall.paints()
     design = paints.map(row => row.map(paint => color_of(paint)))
     match format {
       :svg => {

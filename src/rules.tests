@@ -28,9 +28,8 @@ test "cells are measured as the model says" (sample: Sample) {
   cells = survey.measure(asked, tracing.trace(asked))
   wall = Wall.of(asked)
   expect Map.of(cells, each => (each.cell, (each.width, each.is_cut)))
-    == Map.of_pairs(wall.cells().map((cell, spots) => {
-      (cell, (wall.width_of(cell, spots), spots.any(((x, y)) => not wall.pixels[y][x].is_shown)))
-    }))
+    == Map.of_pairs(wall.cells()
+      .map((cell, spots) => { (cell, (wall.width_of(cell, spots), wall.is_cut(spots))) }))
 }
 
 data Blamed { warp: Int, cell: Cell, flaw: Flaw }

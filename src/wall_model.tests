@@ -86,6 +86,10 @@ pub fn Wall.cells(self) -> Map<Cell, List<Spot>> {
   cells
 }
 
+pub fn Wall.is_cut(self, spots: [Spot]) -> Bool {
+  spots.any(((x, y)) => not @pixels[y][x].is_shown)
+}
+
 fn Wall.cell_at(self, x: Int, y: Int) -> Cell? { (try @pixels.get(y)).get(x)?.cell }
 
 // Returns the cell that's painted at this place on the wall.
