@@ -76,7 +76,10 @@ fn Warp.effect_at(self, point: Point) -> Effect {
     :ring(width) => {
       across = distance - radius
       tube = dome(across / (F64(width) / 2.0), amount)
-      scale = if distance > 0.0 { (radius + across * tube.scale) / distance } else { tube.slope }
+
+      // At the center of a ring with no hole, this would divide one rounding error by another.
+      is_at_center = distance < radius * 1e-9
+      scale = if is_at_center { tube.slope } else { (radius + across * tube.scale) / distance }
       @scaled(offset, Profile { scale, slope: tube.slope })
     }
   }

@@ -100,6 +100,15 @@ test "one warp reaches and folds the points that the model says, even on its rim
   }
 }
 
+test "a ring with no hole squeezes a point a hair from its center as it does the center" {
+  // The origin is on the second ring's rim, which moves it by a rounding error.
+  warps = [
+    Warp { line: 1, kind: :ring(2), x: 0, y: 0, radius: 1, strength: 1 },
+    Warp { line: 2, kind: :ring(26), x: 0, y: 2, radius: 15, strength: 595 },
+  ]
+  expect compare_with_model(warps, Point { x: 0.0, y: 0.0 })
+}
+
 type Near = Int where -12 <= it <= 12
 type Extent = Int where 1 <= it <= 30
 type Signed = Int where -600 <= it <= 600
