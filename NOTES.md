@@ -11,6 +11,8 @@ SPEC.md leaves these open. Each has the answer that the program gives today.
 - **When do two cells share a side, in a picture made of pixels?** Diagonal neighbors have the same
   color and meet at a corner, and pixels blur a slanted corner into a short seam. A seam up to the
   brush's width counts as a corner. A longer one counts as a side, and is eased away.
+- **Must the offending cell be in the design as it was asked for?** No. Easing one warp moves the
+  cells of the others, and may spoil one that was sound. A warp that touches it then may be weakened.
 
 ## Rules that must always hold
 1. Cells that share a side have different colors.
@@ -31,6 +33,7 @@ SPEC.md leaves these open. Each has the answer that the program gives today.
 - The report gives each warp's whole change, and the cell that forced its last step.
 - A cell that doesn't show at all never offends. One that does is measured up to one plain cell's
   side beyond the wall's edge.
+- Folds are looked for at the pixels' centers, so one that's thin enough to miss them all isn't eased.
 - A cell's width is an odd number of pixels, rounded down. A plan whose plain cells are too small
   for the brush is refused, since no easing could mend that.
 - A pixel belongs to the wall, the opening and the cell that its center is in. Areas count pixels.

@@ -19,7 +19,7 @@ Options is cli.Cli { plan as "PLAN", folder as "FOLDER", format as "--format" }
 type Failure = bad_plan(Mistake) | unusable_input(Text)
 
 fn run(options: Options) {
-  // The saved design shows the eased plan, and the saved report has all that easing changed.
+  // What's handed over to be saved is the eased plan's design, and a report of each change.
   claim before output.save(_, _, used, design, summary) {
     any easing.ease(asked) returned outcome {
       (any plan.parse returned parsed { parsed == asked })
