@@ -54,6 +54,14 @@ test "a warp that only takes pixels from a cell is still eased" {
   expect outcome.cells.size == 100 and outcome.cells.all(each => each.width == 3)
 }
 
+test "a sound cell that pokes only its tip onto the wall weakens nothing" {
+  // This turns the whole board, so every cell is still a square of 100 mm.
+  asked = plan.parse("wall 600 600\ncell 100\nbrush 90\ntwist at 500 500 radius 100000 degrees 42")
+  outcome = ease(asked)
+  expect outcome.warps[0].strength == 42
+  expect outcome.cells.all(each => each.width == 98)
+}
+
 type Small = Int where 1 <= it <= 9
 
 // Easing relies on this to end.
