@@ -9,6 +9,7 @@ import ./survey
 import ./tracing
 import ./wall_model { Wall }
 import ./warp_model { Step }
+import ./warps { Warp }
 
 test "the wall is painted as the model says, and no cell offends" (sample: Sample) {
   outcome = easing.ease(sample.plan())
@@ -30,6 +31,18 @@ test "cells are measured as the model says" (sample: Sample) {
   expect Map.of(cells, each => (each.cell, (each.width, each.is_cut)))
     == Map.of_pairs(wall.cells()
       .map((cell, spots) => { (cell, (wall.width_of(cell, spots), wall.is_cut(spots))) }))
+}
+
+type Turn = Int where -180 <= it <= 180
+
+test "turning the whole board leaves each cell as wide as it was" (sample: Sample, degrees: Turn) {
+  var turned = sample.plan()
+  turned.cell = 4 * turned.cell
+  turned.warps = [Warp { line: 1, kind: :twist, x: 0, y: 0, radius: 1_000_000, strength: degrees }]
+  for each in survey.measure(turned, tracing.trace(turned)) {
+    // A brush is centered on a pixel, and is an odd number of them wide.
+    expect (each.width - turned.cell).abs() < 4 * turned.pixel
+  }
 }
 
 data Blamed { warp: Int, cell: Cell, flaw: Flaw }

@@ -98,18 +98,40 @@ pub fn Wall.shown_at(self, place: Point) -> Cell? {
   if pixel.is_shown { pixel.cell } else { none }
 }
 
-// Tries ever wider brushes at each of the cell's pixels, and returns millimeters.
+// A cell is as wide as all of it is, in millimeters, however far it goes beyond the wall. But
+// what's past the margin can't make it wider than a plain cell.
 pub fn Wall.width_of(self, cell: Cell, spots: [Spot]) -> Int {
-  too_wide = first_count(half => not spots.any(((x, y)) => @has_room(cell, x, y, 2 * half + 1)))
-  (2 * too_wide - 1) * @plan.pixel
+  plain = 2 * first_count(half => (2 * half + 1) * @plan.pixel > @plan.cell) - 1
+  whole = widest_brush(@whole_cell(cell, spots))
+  min(whole, max(plain, widest_brush(Set.of(spots)))) * @plan.pixel
 }
 
-fn Wall.has_room(self, cell: Cell, x: Int, y: Int, diameter: Int) -> Bool {
+fn Wall.whole_cell(self, cell: Cell, spots: [Spot]) -> Set<Spot> {
+  var whole = Set.of(spots), waiting = copy spots
+  while waiting.pop() is some((x, y)) {
+    for (dx, dy) in around {
+      next = (x + dx, y + dy)
+      if @cell_at(next.0, next.1) is not none or whole.has(next) { continue }
+      if pixel_at(@plan, next.0 - @margin, next.1 - @margin).cell != cell { continue }
+      whole.add(next)
+      waiting.push(next)
+    }
+  }
+
+  whole
+}
+
+// Tries ever wider brushes at each of the pixels.
+fn widest_brush(spots: Set<Spot>) -> Int {
+  2 * first_count(half => not spots.any(((x, y)) => has_room(spots, x, y, 2 * half + 1))) - 1
+}
+
+fn has_room(spots: Set<Spot>, x: Int, y: Int, diameter: Int) -> Bool {
   half = diameter / 2
   for dy in -half..=half {
     for dx in -half..=half {
       is_under_brush = 4 * (dx * dx + dy * dy) <= diameter * diameter
-      if is_under_brush and @cell_at(x + dx, y + dy) != cell { return false }
+      if is_under_brush and not spots.has((x + dx, y + dy)) { return false }
     }
   }
 
