@@ -31,8 +31,9 @@ SPEC.md leaves these open. Each has the answer that the program gives today.
 - If a weakened warp can have its full strength back once the others are eased, it gets it, and
   isn't reported.
 - The report gives each warp's whole change, and the cell that forced its last step.
-- A cell that doesn't show at all never offends. One that does is measured up to one plain cell's
-  side beyond the wall's edge.
+- A cell that doesn't show at all never offends. One that does is looked at up to one plain cell's
+  side beyond the wall's edge. For its width it's followed further, until it ends or turns out as
+  wide as a plain cell. So the report may understate a swollen cell that's mostly off the wall.
 - Folds are looked for at the pixels' centers, so one that's thin enough to miss them all isn't eased.
 - A cell's width is an odd number of pixels, rounded down. A plan whose plain cells are too small
   for the brush is refused, since no easing could mend that.

@@ -1,9 +1,11 @@
 // Measures every cell that shows on the wall. A cell is measured whole, as though the pattern went
 // on behind the doors and windows and past the wall's edges.
 import ./board { Cell, Point }
+import ./overhang
 import ./plan { Plan }
 import ./shape { Shape, Span }
 import ./tracing { Run, Tracing }
+import ./warps
 
 pub data Measured {
   cell: Cell,
@@ -48,8 +50,31 @@ pub fn measure(plan: Plan, traced: Tracing) -> List<Measured> {
     })
   }
 
-  cells.parallel_each((_, edit each) => { each.width = each.shape.width() * plan.pixel })
+  cells.parallel_each((_, edit each) => {
+    each.width = pixels_across(plan, traced.margin, each.cell, each.shape) * plan.pixel
+  })
+
   cells
+}
+
+// `part` is what was traced of the cell. It may be only a tip, so if it's narrower than a plain
+// cell, any more of it that's past the margin counts too.
+fn pixels_across(plan: Plan, margin: Int, cell: Cell, part: Shape) -> Int {
+  width = part.width()
+  plain_width = (plan.cell / plan.pixel - 1) / 2 * 2 + 1
+  if width >= plain_width or not reaches_border(plan, margin, part) { return width }
+  overhang.whole_width(part, plain_width, (x, y) => {
+    source = warps.trace_back(plan.warps, plan.center_of(x, y), (_, _) => {})
+    board.cell_at(source, plan.cell) == cell
+  })
+}
+
+fn reaches_border(plan: Plan, margin: Int, part: Shape) -> Bool {
+  part.rows.any(row => {
+    row.y == -margin
+      or row.y + 1 == plan.rows() + margin
+      or row.spans.any(span => span.start == -margin or span.end == plan.columns() + margin)
+  })
 }
 
 // Returns a point about halfway up the part of the cell that shows.

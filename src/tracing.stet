@@ -8,8 +8,8 @@ import ./warps
 // any warp folds at any of them, since two folds may undo each other's mirroring.
 pub data Run { start: Int, end: Int, cell: Cell, is_folded: Bool = false }
 
-// This covers the wall and `margin` more pixels all around, so that a cell at the wall's edge can
-// be measured whole. The rows go upward, and each has its runs from left to right, with no gaps.
+// This covers the wall and `margin` more pixels all around, which holds all of a plain cell at the
+// wall's edge. The rows go upward, and each has its runs from left to right, with no gaps.
 pub data Tracing { margin: Size, rows: List<List<Run>> }
 
 // The cell that a pixel's center came from.
