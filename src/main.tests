@@ -255,6 +255,16 @@ test "a new mural removes the old one's files, and no others" with scenarios {
   })
 }
 
+test "a file of mine that only looks like a panel is left alone" with scenarios {
+  path = "out/{each("panel-A01.svg", "panel-A0.ppm", "panel-FINAL2026.svg")}"
+  with_plan("wall 200 200", () => {
+    expect run_command("plan out").exit_code == 0
+    write_file(path, "mine")
+    expect run_command("plan out").exit_code == 0
+    expect read_file(path) == "mine"
+  })
+}
+
 test "the plan is never replaced" with scenarios {
   with_plan("", () => {
     write_file("report.txt", "wall 200 200")
