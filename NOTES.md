@@ -44,3 +44,4 @@ SPEC.md leaves these open. Each has the answer that the program gives today.
 - A length is at most 1,000,000 mm, a strength or an angle 10,000, and the zoom 1,000. A ring's
   width is at most twice its radius. Only memory limits the number of pixels.
 - A run that would replace its own plan is refused, and exits with 2.
+- Any file that some mural could have is removed from the folder, even one such as panel-OLD1.svg.

@@ -1,7 +1,8 @@
 // Saves a mural's files in a folder.
 import io
+import ./panels
 import ./picture { Picture }
-import ./plan { Plan }
+import ./plan { Plan, max_length }
 import ./ppm
 import ./svg
 
@@ -30,15 +31,12 @@ fn mural_files(folder: Path) -> List<Text> {
   io.list_names(folder).filter(name => is_mural_file(name))
 }
 
-const capitals = ascii_set_where(c => c is 'A'..='Z')
-
 fn is_mural_file(name: Str) -> Bool {
   if name == report_name or name == "key.svg" { return true }
   (stem, some(extension)) = name.cut('.') else return false
   if Format.from_name(extension) is none { return false }
   panel = stem.strip_prefix("panel-") else return stem == "design"
-  letters = panel.bytes.skip(0, capitals)
-  letters > 0 and panel.bytes[letters..].parse_digits(10) is not none
+  panels.is_name(panel, max_length)  // A panel is at least a millimeter.
 }
 
 expect ["design.ppm", "panel-A1.svg", "panel-AB12.ppm"].all(name => is_mural_file(name))

@@ -58,12 +58,26 @@ fn Tiling.panel_at(self, column: Size, row: Size) -> Panel {
 }
 
 // Columns are lettered as in a spreadsheet, and rows are numbered up from the floor.
-pub fn Panel.name(self) -> Text {
-  var letters = "", rest = @column + 1
+pub fn Panel.name(self) -> Text { "{column_letters(@column)}{@row + 1}" }
+
+fn column_letters(column: Size) -> Text {
+  var letters = "", rest = column + 1
   while rest > 0 {
     letters = "{Char('A' + u8((rest - 1) % 26))}{letters}"
     rest = (rest - 1) / 26
   }
 
-  "{letters}{@row + 1}"
+  letters
+}
+
+const capitals = ascii_set_where(c => c is 'A'..='Z')
+
+// Returns true if a wall that has `count` panels each way has one of this name.
+pub fn is_name(text: Str, count: Size) -> Bool {
+  letters = text.first_bytes(text.bytes.skip(0, capitals))
+  digits = text.trim_prefix(letters)
+  number = digits.parse_digits(10) else return false
+  if letters.is_empty() or digits.starts_with("0") { return false }
+  last = column_letters(count - 1)
+  number <= count and (letters.size, letters) <= (last.size, last[..])
 }

@@ -7,7 +7,7 @@ import ./rect { Rect }
 import ./warps { Kind, Warp, max_strength }
 
 // A kilometer is beyond any wall, and keeps every product of two lengths within an Int.
-const max_length = 1_000_000
+pub const max_length = 1_000_000
 const max_zoom = 1000
 
 pub type Length = Int where 1 <= it <= max_length
