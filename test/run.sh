@@ -29,6 +29,12 @@ expect_line 'in 15000 x 6000 pixels'
 expect_line 'ring from 110% to 96%'
 expect_line 'Panels: 24,'
 
+# Viewers that are built on libxml2 refuse an attribute of over ten million bytes.
+printf 'wall 30000 12000\ncell 100\npanel 4000 4000\n' > plan
+"$PROGRAM" plan fine > printed
+longest=$(cat fine/design.svg fine/key.svg | tr '"' '\n' | wc -L)
+test "$longest" -lt 10000000 || { echo "an attribute has $longest bytes"; exit 1; }
+
 # The highest strengths and the largest radius scatter cells everywhere, and still have to settle.
 cat > plan <<END
 wall 400 200
