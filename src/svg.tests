@@ -25,3 +25,16 @@ test "the key names every panel" {
   expect ["A1", "B1", "A2", "B2"].all(name => text.count(">{name}</text>") == 1)
   expect text.contains(`<svg x="2" y="1" width="2" height="1">`)
 }
+
+test "no picture has an attribute that's too long for libxml2" {
+  // Stripes of the smallest cell, on the widest wall, a square one and a tall one.
+  (width, height) = each((1_000_000, 4), (2000, 2000), (6, 600_000))
+  paint = each(Paint.first, Paint.bare)
+  row = List.filled_by(width, x => if x % 6 < 3 { paint } else { Paint.second })
+  stripes = Picture { width, rows: List.filled(height, row) }
+  asked = plan.parse("wall {width} {height}\npanel {width} {height}\npixel 1")
+  panel = asked.tiling().panels()[0]
+  for text in [design(asked, stripes), key(asked, stripes), sheet(asked, panel, stripes)] {
+    for part in text.split('"') { expect part.size < 10_000_000 }
+  }
+}
