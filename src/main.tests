@@ -74,28 +74,30 @@ fn read_ppm(path: Str) -> Pixels? {
   colors.chunks(width * 3).map(row => row.chunks(3).map(color => copy color)).reversed()
 }
 
-fn attribute(svg: Str, id: Str, name: Str) -> Str {
-  (_, some(element)) = svg.cut_text("id=\"{id}\"") else panic("there's no {id}")
-  (_, some(value)) = element.cut_text(" {name}=\"") else panic("{id} has no {name}")
+fn attribute(element: Str, name: Str) -> Str {
+  (_, some(value)) = element.cut_text(" {name}=\"") else panic("{element} has no {name}")
   value.cut('"').0
 }
 
 fn whole_number(text: Str) -> Int { text.to_int() else panic("{text} isn't a number") }
 
-fn fill_of(svg: Str, id: Str) -> List<u8> {
-  codec.from_hex(attribute(svg, id, "fill")[1..]) else panic("{id} has no color")
+fn fill_of(element: Str) -> List<u8> {
+  codec.from_hex(attribute(element, "fill")[1..]) else panic("{element} has no color")
 }
 
 fn read_svg(path: Str) -> Pixels? {
   svg = try read_file(path)
-  ground = List.filled(whole_number(attribute(svg, "second", "width")), fill_of(svg, "second"))
-  var rows = List.filled(whole_number(attribute(svg, "second", "height")), ground)
-  for id in ["first", "bare"] {
-    for strip in attribute(svg, id, "d").split('M').filter(each => not each.is_empty()) {
+  elements = svg.split('<').list()
+  rect = elements.first_where(each => each.starts_with(`rect id="second"`)) else panic("no ground")
+  ground = List.filled(whole_number(attribute(rect, "width")), fill_of(rect))
+  var rows = List.filled(whole_number(attribute(rect, "height")), ground)
+  for layer in elements.filter(each => each.starts_with("path class=")) {
+    color = fill_of(layer)
+    for strip in attribute(layer, "d").split('M').filter(each => not each.is_empty()) {
       numbers = strip.split_in(ascii_set(" hvHz")).filter_map(each => each.to_int())
       [left, y, width, 1, end] = numbers else panic("{strip} isn't a strip")
       expect end == left
-      for x in left..left + width { rows[y][x] = fill_of(svg, id) }
+      for x in left..left + width { rows[y][x] = color }
     }
   }
 
@@ -145,6 +147,15 @@ test "the saved panels fit back together into the saved design" with scenarios {
     expect run_command("plan sheets").exit_code == 0
     expect read_svg("sheets/design.svg") == design
     expect reassembled(name => read_svg("sheets/panel-{name}.svg")) == design
+  })
+}
+
+test "a design that takes several paths for a color has all its pixels" with scenarios {
+  with_plan("wall 300 200\npixel 1\nbrush 3\ncell 3\nzoom 1", () => {
+    expect run_command("plan out --format ppm").exit_code == 0
+    expect run_command("plan sheets").exit_code == 0
+    expect read_file("sheets/design.svg")?.count(`class="first"`) == 2
+    expect read_svg("sheets/design.svg") == read_ppm("out/design.ppm")
   })
 }
 

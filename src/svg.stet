@@ -100,25 +100,46 @@ fn guides(panel: Panel, pixel: Int, spacing: Int, font: F64) -> Html {
 fn paintwork(picture: Picture, palette: Palette) -> Html {
   """
     <rect id="second" width="{picture.width}" height="{picture.height()}" fill="{fill(palette, :second)}"/>
-    <path id="first" fill="{fill(palette, :first)}" d="{strips(picture, :first)}"/>
-    <path id="bare" fill="{fill(palette, :bare)}" d="{strips(picture, :bare)}"/>
+    {layer(picture, palette, :first)}{layer(picture, palette, :bare)}
     """
+}
+
+// Viewers that are built on libxml2 refuse an attribute of over ten million bytes.
+const full_path_bytes = 100_000
+
+fn layer(picture: Picture, palette: Palette, paint: Paint) -> List<Html> {
+  var paths = List<Html>()
+  for path in strips(picture, paint, full_path_bytes) {
+    paths.push("""
+      <path class="{paint.name}" fill="{fill(palette, paint)}" d="{path}"/>
+
+      """)
+  }
+
+  paths
 }
 
 fn fill(palette: Palette, paint: Paint) -> Text { "#{codec.hex(palette.color_of(paint))}" }
 
-// Returns a path with a rectangle for each run of this paint in each row.
-fn strips(picture: Picture, paint: Paint) -> Text {
-  var path = ""
+// Returns paths with a rectangle for each run of this paint in each row. Once a path is full, the
+// next one begins by repeating its last row, so that no hairline shows between them.
+fn strips(picture: Picture, paint: Paint, full_bytes: Int) -> List<Text> {
+  var paths = List<Text>(), path = "", previous = ""
   for y, row in reverse picture.rows {
-    var x = 0
-    for run in row.chunks_by(pixel => pixel) {
-      if run[0] == paint {
-        path.add("M{x} {picture.height() - 1 - y}h{run.size}v1H{x}z")
-      }
+    if path.size >= full_bytes { paths.push(replace(edit path, previous)) }
+    previous = row_strips(row, picture.height() - 1 - y, paint)
+    path.add(previous)
+  }
 
-      x += run.size
-    }
+  paths.push(path)
+  paths
+}
+
+fn row_strips(row: [Paint], from_top: Int, paint: Paint) -> Text {
+  var path = "", x = 0
+  for run in row.chunks_by(pixel => pixel) {
+    if run[0] == paint { path.add("M{x} {from_top}h{run.size}v1H{x}z") }
+    x += run.size
   }
 
   path

@@ -1,7 +1,10 @@
 import ./helpers { sketch }
 import ./plan
 
-expect strips(sketch(["##.#", ".o#."]), :first) == "M0 0h2v1H0zM3 0h1v1H3zM2 1h1v1H2z"
+expect strips(sketch(["##.#", ".o#."]), :first, 99) == ["M0 0h2v1H0zM3 0h1v1H3zM2 1h1v1H2z"]
+
+expect strips(sketch(["#", "#", "#"]), :first, 20)
+  == ["M0 0h1v1H0zM0 1h1v1H0z", "M0 1h1v1H0zM0 2h1v1H0z"]
 
 expect [1, 10, 11, 1000, 1200, 2400].map(length => guide_spacing(length))
   == [1, 1, 2, 100, 200, 500]
