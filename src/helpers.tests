@@ -14,6 +14,12 @@ table paint_of_mark(mark: u8) -> Paint {
   else => :bare
 }
 
+// Reads an attribute of an SVG element.
+pub fn attribute(element: Str, name: Str) -> Str {
+  (_, some(value)) = element.cut_text(" {name}=\"") else panic("{element} has no {name}")
+  value.cut('"').0
+}
+
 pub type AnyKind = swell | pinch | twist | ring
 
 pub fn AnyKind.of_width(self, width: Int) -> Kind {

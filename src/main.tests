@@ -5,6 +5,7 @@ import server/scenarios {
   CommandResult, check_concurrent, read_file, read_file_bytes, run_command, write_file,
 }
 import ./board { Paint }
+import ./helpers { attribute }
 import ./plan { Plan }
 import ./samples { Sample }
 import ./wall_model { Wall }
@@ -72,11 +73,6 @@ fn read_ppm(path: Str) -> Pixels? {
   [some(width), some(height)] = size.words().map(word => word.to_int()) else panic("bad size")
   expect colors.size == width * height * 3
   colors.chunks(width * 3).map(row => row.chunks(3).map(color => copy color)).reversed()
-}
-
-fn attribute(element: Str, name: Str) -> Str {
-  (_, some(value)) = element.cut_text(" {name}=\"") else panic("{element} has no {name}")
-  value.cut('"').0
 }
 
 fn whole_number(text: Str) -> Int { text.to_int() else panic("{text} isn't a number") }

@@ -1,4 +1,4 @@
-import ./helpers { sketch }
+import ./helpers { attribute, sketch }
 import ./plan
 
 expect strips(sketch(["##.#", ".o#."]), :first, 99) == ["M0 0h2v1H0zM3 0h1v1H3zM2 1h1v1H2z"]
@@ -27,6 +27,34 @@ test "the key names every panel" {
   text = key(asked, sketch(["####", "####"]))
   expect ["A1", "B1", "A2", "B2"].all(name => text.count(">{name}</text>") == 1)
   expect text.contains(`<svg x="2" y="1" width="2" height="1">`)
+}
+
+fn number_in(element: Str, name: Str) -> F64 {
+  attribute(element, name).to_float() else panic("{element} has a bad {name}")
+}
+
+// Returns the names in the key that lie inside their panels, which clip whatever sticks out. The
+// widest bold capital is 1.1 times its font's size.
+fn readable_names(asked: Plan) -> List<Text> {
+  elements = key(asked, sketch(["#"])).split('<').map(each => copy each)
+  var names = List<Text>(), font = 0.0, room = (0.0, 0.0)
+  for element in elements {
+    if element.contains(" font-size=") { font = number_in(element, "font-size") }
+    if element.starts_with("svg ") {
+      room = (number_in(element, "width"), number_in(element, "height"))
+    }
+
+    if element.starts_with("text ") and element.cut('>').1 is some(name) {
+      right = number_in(element, "x") + 1.1 * font * F64(name.size)
+      if right <= room.0 and 0.0 < font <= number_in(element, "y") <= room.1 { names.push(name) }
+    }
+  }
+
+  names
+}
+
+test "the key shows the names of the narrow panels at the top and the right" {
+  expect readable_names(plan.parse("wall 1100 1050")) == ["A1", "B1", "A2", "B2"]
 }
 
 test "no picture has an attribute that's too long for libxml2" {
