@@ -57,6 +57,14 @@ test "the key shows the names of the narrow panels at the top and the right" {
   expect readable_names(plan.parse("wall 1100 1050")) == ["A1", "B1", "A2", "B2"]
 }
 
+type WallSide = Int where 2 <= it <= 6000
+type PanelSide = Int where 200 <= it <= 3000
+
+test "the key shows every panel's name on any wall" (wall: [WallSide; 2], size: [PanelSide; 2]) {
+  asked = plan.parse("wall {wall[0]} {wall[1]}\npanel {size[0]} {size[1]}")
+  expect readable_names(asked) == asked.tiling().panels().map(panel => panel.name())
+}
+
 test "no picture has an attribute that's too long for libxml2" {
   // Stripes of the smallest cell, on the widest wall, a square one and a tall one.
   (width, height) = each((1_000_000, 4), (2000, 2000), (6, 600_000))
