@@ -22,10 +22,14 @@ pub fn key(plan: Plan, picture: Picture) -> Text {
   var outlines = List<Html>()
   for panel in tiling.panels() {
     area = panel.area
+
+    // A panel clips its name, and those at the top and the right may be narrow.
+    widest = F64(area.width()) / (1.1 * F64(panel.name().size) + 0.5)
+    size = min(font, min(widest, F64(area.height()) / 1.5))
     outlines.push("""
       <svg x="{area.left}" y="{picture.height() - area.top}" width="{area.width()}" height="{area.height()}">
-      <rect width="100%" height="100%" fill="none" stroke="{guide_color}" stroke-width="{font / 8.0}"/>
-      <text x="{font / 4.0}" y="{font * 1.1}" stroke="white" stroke-width="{font / 3.0}">{panel.name()}</text>
+      <rect width="100%" height="100%" fill="none" stroke="{guide_color}" stroke-width="{size / 8.0}"/>
+      <text x="{size / 4.0}" y="{size * 1.1}" font-size="{size}" stroke="white" stroke-width="{size / 3.0}">{panel.name()}</text>
       </svg>
 
       """)
@@ -33,7 +37,7 @@ pub fn key(plan: Plan, picture: Picture) -> Text {
 
   document(picture.width, picture.height(), 1, """
     {paintwork(picture, plan.palette)}
-    <g font-size="{font}" font-weight="bold" fill="{guide_color}" paint-order="stroke" stroke-linejoin="round">
+    <g font-weight="bold" fill="{guide_color}" paint-order="stroke" stroke-linejoin="round">
     {outlines}</g>
     """)
 }
