@@ -65,6 +65,29 @@ test "the key shows every panel's name on any wall" (wall: [WallSide; 2], size: 
   expect readable_names(asked) == asked.tiling().panels().map(panel => panel.name())
 }
 
+// Returns the labels under the last sheet that run into the one before. A digit is at most 0.7
+// times as wide as its font's size.
+fn crowded_labels(asked: Plan) -> List<Text> {
+  panels = asked.tiling().panels()
+  var crowded = List<Text>(), font = 0.0, taken = -F64.infinity()
+  text = sheet(asked, panels[panels.size - 1], sketch(["#"]))
+  for element in text.split('<') {
+    if element.starts_with("g ") { font = number_in(element, "font-size") }
+    if element.contains("middle") and element.cut('>').1 is some(label) {
+      (middle, half) = (number_in(element.replace("'", `"`), "x"), 0.35 * font * F64(label.size))
+      if middle - half < taken { crowded.push(label) }
+      taken = middle + half
+    }
+  }
+
+  expect taken > 0.0
+  crowded
+}
+
+test "a small sheet's labels can be told apart" {
+  expect crowded_labels(plan.parse("wall 2200 200\npixel 10\nbrush 30\npanel 200 200")) == []
+}
+
 test "no picture has an attribute that's too long for libxml2" {
   // Stripes of the smallest cell, on the widest wall, a square one and a tall one.
   (width, height) = each((1_000_000, 4), (2000, 2000), (6, 600_000))
