@@ -88,6 +88,19 @@ test "a small sheet's labels can be told apart" {
   expect crowded_labels(plan.parse("wall 2200 200\npixel 10\nbrush 30\npanel 200 200")) == []
 }
 
+type PixelSide = Int where 1 <= it <= 50
+type Count = Int where 1 <= it <= 140
+
+test "a sheet's labels can be told apart at any scale" (
+  pixel: PixelSide,
+  pixels: Count,
+  panels: Count,
+) {
+  side = pixels * pixel
+  settings = "pixel {pixel}\nbrush {3 * pixel}\npanel {side} {side}"
+  expect crowded_labels(plan.parse("wall {panels * side} {side}\n{settings}")) == []
+}
+
 test "no picture has an attribute that's too long for libxml2" {
   // Stripes of the smallest cell, on the widest wall, a square one and a tall one.
   (width, height) = each((1_000_000, 4), (2000, 2000), (6, 600_000))
