@@ -59,7 +59,7 @@ pub fn sheet(plan: Plan, panel: Panel, picture: Picture) -> Text {
     <g transform="translate({margin} {margin})" font-size="{font}">
     <text y="{-3 * font / 2}"><tspan font-size="{2 * font}" font-weight="bold">{panel.name()} </tspan>{across}, {up}</text>
     {paintwork(picture, plan.palette)}
-    {guides(panel, plan.pixel, guide_spacing(longest_side * plan.pixel), F64(font))}</g>
+    {guides(panel, plan.pixel, longest_side)}</g>
     """)
 }
 
@@ -75,7 +75,9 @@ fn guide_spacing(length: Int) -> Int {
   }
 }
 
-fn guides(panel: Panel, pixel: Int, spacing: Int, font: F64) -> Html {
+fn guides(panel: Panel, pixel: Int, longest_side: Int) -> Html {
+  spacing = guide_spacing(longest_side * pixel)
+  font = F64(longest_side) / 50.0  // The longest label still fits between two guides.
   area = panel.area
   var lines = "", labels = List<Html>()
   for distance in (area.left * pixel).round_up(spacing)..=area.right * pixel by spacing {
@@ -96,7 +98,7 @@ fn guides(panel: Panel, pixel: Int, spacing: Int, font: F64) -> Html {
   """
     <rect width="{area.width()}" height="{area.height()}" fill="none" stroke="black" stroke-width="{font / 20.0}"/>
     <path stroke="{guide_color}" stroke-width="{font / 20.0}" d="{lines}"/>
-    {labels}
+    <g font-size="{font}">{labels}</g>
     """
 }
 
