@@ -147,7 +147,7 @@ test "the saved panels fit back together into the saved design" with scenarios {
 }
 
 test "a design that takes several paths for a color has all its pixels" with scenarios {
-  with_plan("wall 300 200\npixel 1\nbrush 3\ncell 3\nzoom 1", () => {
+  with_plan("wall 1100 1000\npixel 1\nbrush 3\ncell 3\nzoom 1", () => {
     expect run_command("plan out --format ppm").exit_code == 0
     expect run_command("plan sheets").exit_code == 0
     expect read_file("sheets/design.svg")?.count(`class="first"`) == 2

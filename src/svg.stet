@@ -110,14 +110,18 @@ fn paintwork(picture: Picture, palette: Palette) -> Html {
     """
 }
 
-// Viewers that are built on libxml2 refuse an attribute of over ten million bytes.
-const full_path_bytes = 100_000
+// Viewers that are built on libxml2 give up once they hold ten million bytes of a file, and are
+// only sure to let go of them in a gap that's longer than one read. Paths are kept large otherwise,
+// since a faint line can show where two meet.
+const full_path_bytes = 3_000_000
+const gap_bytes = 8192
 
 fn layer(picture: Picture, palette: Palette, paint: Paint) -> List<Html> {
   var paths = List<Html>()
   for path in strips(picture, paint, full_path_bytes) {
+    gap = " ".repeat(if path.size >= full_path_bytes { gap_bytes } else { 0 })
     paths.push("""
-      <path class="{paint.name}" fill="{fill(palette, paint)}" d="{path}"/>
+      <path class="{paint.name}" fill="{fill(palette, paint)}" d="{path}"/>{gap}
 
       """)
   }
@@ -128,7 +132,7 @@ fn layer(picture: Picture, palette: Palette, paint: Paint) -> List<Html> {
 fn fill(palette: Palette, paint: Paint) -> Text { "#{codec.hex(palette.color_of(paint))}" }
 
 // Returns paths with a rectangle for each run of this paint in each row. Once a path is full, the
-// next one begins by repeating its last row, so that no hairline shows between them.
+// next one begins by repeating its last row, which helps to hide the joint.
 fn strips(picture: Picture, paint: Paint, full_bytes: Int) -> List<Text> {
   var paths = List<Text>(), path = "", previous = ""
   for y, row in reverse picture.rows {

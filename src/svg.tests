@@ -101,7 +101,7 @@ test "a sheet's labels can be told apart at any scale" (
   expect crowded_labels(plan.parse("wall {panels * side} {side}\n{settings}")) == []
 }
 
-test "no picture has an attribute that's too long for libxml2" {
+test "no picture has an attribute or a stretch of tags that's too long for libxml2" {
   // Stripes of the smallest cell, on the widest wall, a square one and a tall one.
   (width, height) = each((1_000_000, 4), (2000, 2000), (6, 600_000))
   paint = each(Paint.first, Paint.bare)
@@ -111,5 +111,6 @@ test "no picture has an attribute that's too long for libxml2" {
   panel = asked.tiling().panels()[0]
   for text in [design(asked, stripes), key(asked, stripes), sheet(asked, panel, stripes)] {
     for part in text.split('"') { expect part.size < 10_000_000 }
+    for part in text.split_text(" ".repeat(8000)) { expect part.size < 10_000_000 }
   }
 }
