@@ -59,8 +59,17 @@ pub fn Plan.pixels_before(self, distance: Size) -> Size {
   (2 * distance + @pixel - 1) / (2 * @pixel)
 }
 
-pub fn Plan.columns(self) -> Size { @pixels_before(@width) }
-pub fn Plan.rows(self) -> Size { @pixels_before(@height) }
+pub fn Plan.columns(self) -> Size {
+  claim every x: Int { (x < result) == ((2 * x + 1) * @pixel < 2 * @width) }
+
+  @pixels_before(@width)
+}
+
+pub fn Plan.rows(self) -> Size {
+  claim every y: Int { (y < result) == ((2 * y + 1) * @pixel < 2 * @height) }
+
+  @pixels_before(@height)
+}
 
 pub fn Plan.center_of(self, x: Int, y: Int) -> Point {
   Point { x: (F64(x) + 0.5) * F64(@pixel), y: (F64(y) + 0.5) * F64(@pixel) }
@@ -91,6 +100,8 @@ pub fn Plan.pixels_in(self, opening: Opening) -> Rect {
 
 // A panel is rounded down to whole pixels.
 pub fn Plan.tiling(self) -> Tiling {
+  claim result.width == @columns() and result.height == @rows()
+
   Tiling {
     width: @columns(),
     height: @rows(),
