@@ -146,6 +146,22 @@ test "the saved panels fit back together into the saved design" with scenarios {
   })
 }
 
+test "each saved SVG frames its whole picture, and a panel is an enlarged sheet" with scenarios {
+  with_plan("wall 200 100\npanel 100 60\nzoom 3", () => {
+    expect run_command("plan out").exit_code == 0
+    for (name, part) in [
+      ("design", `width="100" height="50" viewBox="0 0 100 50"`),
+      ("key", `width="100" height="50" viewBox="0 0 100 50"`),
+      ("key", ">B2</text>"),
+      ("panel-B2", `width="180" height="90" viewBox="0 0 60 30"`),
+      ("panel-B2", `transform="translate(5 5)"`),
+      ("panel-B2", "100 to 200 mm from the left, 60 to 100 mm up"),
+    ] {
+      expect read_file("out/{name}.svg") is some(text) and text.contains(part)
+    }
+  })
+}
+
 test "a design that takes several paths for a color has all its pixels" with scenarios {
   with_plan("wall 1100 1000\npixel 1\nbrush 3\ncell 3\nzoom 1", () => {
     expect run_command("plan out --format ppm").exit_code == 0
