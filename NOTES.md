@@ -3,16 +3,26 @@
 ## Open questions
 SPEC.md leaves these open. Each has the answer that the program gives today.
 
+- **Is a thin arm of a wide cell a sliver?** No. A cell is too small only if it has no room anywhere
+  for the plan's round brush. So `twist at 300 200 radius 95 degrees 1500` isn't eased, though it
+  winds two cells into a spiral that's far thinner than the brush. The alternative is a limit on the
+  length of such arms, which could also weaken the hoop's eddy.
+- **Must a weakened warp be the cause, or only touch the cell?** Touch it, and squeeze it most by
+  itself. So twists of 400 and -400 degrees that undo each other are both weakened for a pinch that
+  overlaps them. The alternative is to try easing each suspect, which is slower.
 - **Is a cell that a door, a window or the wall's edge cuts short a sliver?** No. Any curved
   pattern leaves scraps along a straight edge, so easing for them would flatten every warp that
-  comes near one. A cell is measured as though the pattern went on behind the edge.
-- **What is too small to paint?** A cell that has no room anywhere for the plan's round brush. A
-  cell that has room may still taper to a point.
+  comes near one. A cell is measured as though the pattern went on behind the edge, so a fold
+  in the hidden part of a cell that shows is eased too.
 - **When do two cells share a side, in a picture made of pixels?** Diagonal neighbors have the same
   color and meet at a corner, and pixels blur a slanted corner into a short seam. A seam up to the
   brush's width counts as a corner. A longer one counts as a side, and is eased away.
 - **Must the offending cell be in the design as it was asked for?** No. Easing one warp moves the
   cells of the others, and may spoil one that was sound. A warp that touches it then may be weakened.
+- **Does a fold count if it misses every pixel's center?** No, since no picture shows it. The
+  alternative is to ease every swell, pinch and ring that's over 100%.
+- **May a cell be larger than the wall?** Yes, though a huge one takes minutes to measure. The
+  alternative is to refuse the plan.
 
 ## Rules that must always hold
 1. Cells that share a side have different colors.
@@ -34,7 +44,6 @@ SPEC.md leaves these open. Each has the answer that the program gives today.
 - A cell that doesn't show at all never offends. One that does is looked at up to one plain cell's
   side beyond the wall's edge. For its width it's followed further, until it ends or turns out as
   wide as a plain cell. So the report may understate a swollen cell that's mostly off the wall.
-- Folds are looked for at the pixels' centers, so one that's thin enough to miss them all isn't eased.
 - A cell's width is an odd number of pixels, rounded down. A plan whose plain cells are too small
   for the brush is refused, since no easing could mend that.
 - A pixel belongs to the wall, the opening and the cell that its center is in. Areas count pixels.
@@ -45,3 +54,4 @@ SPEC.md leaves these open. Each has the answer that the program gives today.
   width is at most twice its radius. Only memory limits the number of pixels.
 - A run that would replace its own plan is refused, and exits with 2.
 - Any file that some mural could have is removed from the folder, even one such as panel-OLD1.svg.
+- A run that's killed may leave a hidden file that ends in `.saving~`, until that picture is next saved.
