@@ -64,6 +64,61 @@ fn three_warps(swell: Int, pinch: Int) -> Text {
     """
 }
 
+const spiral = "wall 600 400\ntwist at 300 200 radius 95 degrees 1500"
+
+test "a spiral that's thinner than the brush is eased" with scenarios {
+  with_plan(spiral, () => {
+    expect run_command("plan out") == CommandResult {
+      stdout: """
+        Wall: 600 x 400 mm, in 300 x 200 pixels
+        Cells: 6, from 130 to 198 mm wide, of which edges cut 0
+        Panels: 1, from A1 at the bottom left to A1, at zoom 2
+
+        Weakened 1 of 1 warp:
+          line 2: twist from 1500 degrees to 530 degrees
+            at 566 degrees it drew a cell out thinner than the brush, near 227 137
+
+        Areas:
+          #14213d      0.120 m2 (30,000 pixels)
+          #f4ecd8      0.120 m2 (30,000 pixels)
+          openings     0.000 m2 (0 pixels)
+
+        """,
+    }
+  })
+}
+
+test "so is a clockwise spiral around a corner" with scenarios {
+  with_plan("wall 800 800\ntwist at 400 400 radius 200 degrees -720", () => {
+    expect run_command("plan out").stdout.contains("""
+      Cells: 16, from 94 to 198 mm wide, of which edges cut 0
+      Panels: 1, from A1 at the bottom left to A1, at zoom 2
+
+      Weakened 1 of 1 warp:
+        line 2: twist from -720 degrees to -555 degrees
+          at -592 degrees it drew a cell out thinner than the brush, near 223 379
+
+      """)
+  })
+}
+
+test "a spiral is left alone if it's behind a window, or the brush is fine enough" with scenarios {
+  (text, cells) = each(
+    (
+      "{spiral}\nwindow left 200 sill 100 width 200 height 200",
+      "Cells: 6, from 122 to 198 mm wide, of which edges cut 2",
+    ),
+    (
+      "wall 600 400\nbrush 6\ntwist at 300 200 radius 95 degrees 720",
+      "Cells: 6, from 130 to 198 mm wide, of which edges cut 0",
+    ),
+  )
+  with_plan(text, () => {
+    printed = run_command("plan out").stdout
+    expect printed.lines().has(cells) and printed.lines().has("No warp was weakened.")
+  })
+}
+
 // A picture's rows of colors, from the floor up.
 type Pixels = List<List<List<u8>>>
 
