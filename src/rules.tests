@@ -4,7 +4,7 @@ import ./board { Cell, Paint }
 import ./easing
 import ./flaws { Flaw }
 import ./picture
-import ./samples { Sample }
+import ./samples { Sample, Spiral }
 import ./survey
 import ./tracing
 import ./wall_model { Wall }
@@ -31,6 +31,18 @@ test "cells are measured as the model says" (sample: Sample) {
   expect Map.of(cells, each => (each.cell, (each.width, each.is_cut)))
     == Map.of_pairs(wall.cells()
       .map((cell, spots) => { (cell, (wall.width_of(cell, spots), wall.is_cut(spots))) }))
+}
+
+test "the brush can paint all that shows of each cell, but for ten times its width squared" (
+  sample: Sample,
+  spiral: Spiral,
+) {
+  for asked in [sample.plan(), spiral.plan()] {
+    wall = Wall.of(easing.ease(asked).plan)
+    for cell, spots in wall.cells() {
+      expect wall.thin_area(cell, spots) <= 10 * asked.brush * asked.brush
+    }
+  }
 }
 
 type Turn = Int where -180 <= it <= 180

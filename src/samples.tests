@@ -76,3 +76,42 @@ fn Sample.warp_line(self, warp: SampleWarp) -> Text {
   center = "{@mm(@width) * warp.x / 100} {@mm(@height) * warp.y / 100}"
   "{warp.kind.name} at {center} radius {radius} {rest}"
 }
+
+type SpiralCell = Int where 22 <= it <= 30
+type SpiralBrush = Int where 30 <= it <= 36
+type Turns = Int where 4 <= it <= 12
+
+// A Sample's cells are too small to be drawn out thin. This has a strong twist on the side between
+// two larger ones, which the wall's edges or a door may cut, and a swell or a pinch on top of it.
+pub data Spiral {
+  pixel: PixelSide,
+  cell: SpiralCell,  // in whole pixels
+  brush: SpiralBrush,
+  quarter_turns: Turns,
+  is_clockwise: Bool,
+  cut_right: Percent,
+  cut_top: Percent,
+  door: Percent?,
+  is_pinched: Bool,
+  strength: Percent,
+}
+
+pub fn Spiral.plan(self) -> Plan {
+  cell = @cell * @pixel
+  height = cell - cell * @cut_top / 200
+  center = "{cell} {cell / 2}"
+  degrees = @quarter_turns * if @is_clockwise { -90 } else { 90 }
+  var lines: List<Text> = [
+    "wall {2 * cell - cell * @cut_right / 100} {height}",
+    "pixel {@pixel}",
+    "brush {@brush * @pixel / 10}",
+    "cell {cell}",
+    "twist at {center} radius {cell / 2} degrees {degrees}",
+    "{if @is_pinched { "pinch" } else { "swell" }} at {center} radius {cell} strength {@strength / 2}",
+  ]
+  if @door is some(left) {
+    lines.push("door left {cell * left * 3 / 400} width {cell / 4} height {height * 2 / 3}")
+  }
+
+  plan.parse(lines.join("\n"))
+}

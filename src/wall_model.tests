@@ -130,12 +130,39 @@ fn has_room(spots: Set<Spot>, x: Int, y: Int, diameter: Int) -> Bool {
   half = diameter / 2
   for dy in -half..=half {
     for dx in -half..=half {
-      is_under_brush = 4 * (dx * dx + dy * dy) <= diameter * diameter
-      if is_under_brush and not spots.has((x + dx, y + dy)) { return false }
+      if is_under_brush(dx, dy, diameter) and not spots.has((x + dx, y + dy)) { return false }
     }
   }
 
   true
+}
+
+fn is_under_brush(dx: Int, dy: Int, diameter: Int) -> Bool {
+  4 * (dx * dx + dy * dy) <= diameter * diameter
+}
+
+// The smallest odd number of pixels that's at least the brush's width.
+fn Wall.brush_pixels(self) -> Int {
+  2 * first_count(half => (2 * half + 1) * @plan.pixel >= @plan.brush) + 1
+}
+
+// Dabs the brush wherever it's wholly inside the cell, even behind an opening or off the wall.
+// Returns the square millimeters that show and are still unpainted.
+pub fn Wall.thin_area(self, cell: Cell, spots: [Spot]) -> Int {
+  whole = @whole_cell(cell, spots)
+  diameter = @brush_pixels()
+  var painted = Set<Spot>()
+  for (x, y) in whole {
+    if not has_room(whole, x, y, diameter) { continue }
+    for dy in -diameter / 2..=diameter / 2 {
+      for dx in -diameter / 2..=diameter / 2 {
+        if is_under_brush(dx, dy, diameter) { painted.add((x + dx, y + dy)) }
+      }
+    }
+  }
+
+  missed = spots.count(((x, y)) => @pixels[y][x].is_shown and not painted.has((x, y)))
+  missed * @plan.pixel * @plan.pixel
 }
 
 pub fn Wall.offenders(self) -> Map<Cell, Flaw> {
