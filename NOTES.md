@@ -3,10 +3,6 @@
 ## Open questions
 SPEC.md leaves these open. Each has the answer that the program gives today.
 
-- **Is a thin arm of a wide cell a sliver?** No. A cell is too small only if it has no room anywhere
-  for the plan's round brush. So `twist at 300 200 radius 95 degrees 1500` isn't eased, though it
-  winds two cells into a spiral that's far thinner than the brush. The alternative is a limit on the
-  length of such arms, which could also weaken the hoop's eddy.
 - **Must a weakened warp be the cause, or only touch the cell?** Touch it, and squeeze it most by
   itself. So twists of 400 and -400 degrees that undo each other are both weakened for a pinch that
   overlaps them. The alternative is to try easing each suspect, which is slower.
@@ -32,10 +28,16 @@ SPEC.md leaves these open. Each has the answer that the program gives today.
 4. I'm told of every warp that was changed, and by how much.
 5. The panels fit back together into the design, with no pixel missing or repeated.
 6. Doors and windows get no paint, and the areas of the colors add up to the rest of the wall.
+7. No cell on my wall has more arm that's too thin for my brush than ten times the square of the
+   brush's width.
 
 ## Other rules
+- The brush is a disc of the smallest odd number of pixels that's at least its width. The limit on
+  thin arms goes by the width in the plan.
+- A cell is reported by the first of its flaws: folded, narrow, crushed, run together, or thin.
 - An offending cell is blamed on one warp: one that folds it if there is one, or else the one that
-  squeezes it most. A warp touches a cell if it reaches a pixel in the cell or next to it.
+  squeezes it most. For a narrow or a thin cell that's over the whole cell, and otherwise at one
+  spot. A warp touches a cell if it reaches a pixel in the cell or next to it.
 - A warp is weakened as a whole, a sixteenth at a time. It ends at the first step where nothing is
   blamed on it, which may be less than the most that could be painted.
 - If a weakened warp can have its full strength back once the others are eased, it gets it, and

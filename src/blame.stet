@@ -44,11 +44,11 @@ fn most_responsible(strains: [Strain], flaw: Flaw) -> Size? {
   worst
 }
 
-// It takes a squeeze all over a cell to make it narrow, but the other flaws happen in one spot.
+// It takes a squeeze all over a cell to make it narrow or thin. The other flaws are in one spot.
 fn Strain.is_worse_than(self, other: Strain, flaw: Flaw) -> Bool {
   if @is_folding != other.is_folding { return @is_folding }
   match flaw {
-    :narrow(_) => @total > other.total
+    :narrow(_) | :thin => @total > other.total
     :folded | :crushed | :merged => @peak > other.peak
   }
 }

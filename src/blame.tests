@@ -40,6 +40,17 @@ test "a narrow cell is blamed on what squeezes all of it, and not on a small, sh
   ]) == [1]
 }
 
+test "so is a cell that's drawn out thin" {
+  asked = plan.parse("""
+    wall 600 400
+    twist at 300 200 radius 95 degrees 900
+    twist at 240 40 radius 10 degrees 3000
+    """)
+  traced = tracing.trace(asked)
+  offenders = flaws.find(asked, traced, survey.measure(asked, traced))
+  expect offenders.map(each => (each.flaw, culprit(asked, each))) == [(:thin, 0), (:thin, 0)]
+}
+
 test "a warp that's applied first is blamed where a later one has carried it" {
   expect blamed([
     "swell at 350 250 radius 20 strength 300",

@@ -9,6 +9,10 @@ pub type Flaw =
   | narrow(width: Int)  // The brush doesn't fit.
   | crushed  // It touches a cell that isn't its neighbor, so the one between them has vanished.
   | merged  // It shares more than a corner with a cell of its own color.
+  | thin  // The brush fits somewhere, but can't reach enough of what shows.
+
+// The brush may miss this many times the square of its width, which allows for sharp corners.
+const thin_limit = 10
 
 pub data Offender { measured: Measured, flaw: Flaw }
 
@@ -25,6 +29,8 @@ pub fn find(plan: Plan, traced: Tracing, cells: [Measured]) -> List<Offender> {
       :crushed
     } else if merged.has(measured.cell) {
       :merged
+    } else if measured.thin_area > thin_limit * plan.brush * plan.brush {
+      :thin
     } else {
       return none
     }

@@ -1,4 +1,5 @@
 import ./plan
+import ./samples { Sample }
 import ./survey
 import ./tracing
 
@@ -39,6 +40,25 @@ test "a cell is narrow as soon as the brush is wider than it" {
 
 test "a tight twist on a corner merges cells that are still wide" {
   expect flaws_with("twist at 200 200 radius 30 degrees 3000").has(:merged)
+}
+
+test "the brush may miss exactly ten times the square of the plan's width, and no more" {
+  asked = plan.parse("wall 200 200\nbrush 20")
+  traced = tracing.trace(asked)
+  cell = survey.measure(asked, traced)[0]
+  expect find(asked, traced, [Measured { ..cell, thin_area: 4000 }]) == []
+  expect find(asked, traced, [Measured { ..cell, thin_area: 4001 }]).map(each => each.flaw)
+    == [:thin]
+}
+
+test "a cell that has another flaw isn't called thin" (sample: Sample) {
+  asked = sample.plan()
+  traced = tracing.trace(asked)
+  cells = survey.measure(asked, traced)
+  all_thin = find(asked, traced, cells.map(each => Measured { ..each, thin_area: 1_000_000 }))
+  flaws = Map.of(all_thin, each => (each.measured.cell, each.flaw))
+  expect flaws.size == cells.size
+  for each in find(asked, traced, cells) { expect flaws[each.measured.cell] == each.flaw }
 }
 
 test "a flaw that's all behind a window doesn't count" {

@@ -98,6 +98,14 @@ pub fn Plan.pixels_in(self, opening: Opening) -> Rect {
   }
 }
 
+// The brush is a disc with this many pixels on each side of its center pixel. That makes it the
+// smallest odd number of pixels that's at least as wide as the plan says.
+pub fn Plan.brush_radius(self) -> Size {
+  claim (2 * result - 1) * @pixel < @brush <= (2 * result + 1) * @pixel
+
+  @brush.ceil_div(@pixel) / 2
+}
+
 // A panel is rounded down to whole pixels.
 pub fn Plan.tiling(self) -> Tiling {
   claim result.width == @columns() and result.height == @rows()
@@ -214,7 +222,7 @@ fn Plan.check_sizes(self) {
   }
 
   // Easing can do no better than the plain board. A cell's width is an odd number of pixels.
-  smallest_cell = (@brush.ceil_div(@pixel) / 2 * 2 + 1) * @pixel
+  smallest_cell = (2 * @brush_radius() + 1) * @pixel
   if @cell < smallest_cell {
     fail Mistake {
       line: none,

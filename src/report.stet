@@ -73,6 +73,7 @@ fn change_to(eased: Eased) -> Text? {
     :narrow(width) => "left a cell {width} mm wide"
     :crushed => "crushed a cell to nothing"
     :merged => "ran two cells of one color together"
+    :thin => "drew a cell out thinner than the brush"
   }
 
   place = "{reason.place.x.to_fixed(0)} {reason.place.y.to_fixed(0)}"

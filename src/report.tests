@@ -9,6 +9,7 @@ test "each entry ends with the reason that easing gave" (sample: Sample) {
       :narrow(width) => "left a cell {width} mm wide"
       :crushed => "crushed a cell to nothing"
       :merged => "ran two cells of one color together"
+      :thin => "drew a cell out thinner than the brush"
     }
 
     entry = change_to(eased) else panic("a changed warp has an entry")

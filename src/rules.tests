@@ -4,6 +4,7 @@ import ./board { Cell, Paint }
 import ./easing
 import ./flaws { Flaw }
 import ./picture
+import ./plan { Plan }
 import ./samples { Sample, Spiral }
 import ./survey
 import ./tracing
@@ -24,13 +25,20 @@ test "the wall is painted as the model says, and no cell offends" (sample: Sampl
   }
 }
 
-test "cells are measured as the model says" (sample: Sample) {
-  asked = sample.plan()
+test "cells are measured as the model says" (sample: Sample) { check_measures(sample.plan()) }
+test "so are the cells of a spiral" (spiral: Spiral) { check_measures(spiral.plan()) }
+
+fn check_measures(asked: Plan) {
   cells = survey.measure(asked, tracing.trace(asked))
   wall = Wall.of(asked)
-  expect Map.of(cells, each => (each.cell, (each.width, each.is_cut)))
-    == Map.of_pairs(wall.cells()
-      .map((cell, spots) => { (cell, (wall.width_of(cell, spots), wall.is_cut(spots))) }))
+  modeled = wall.cells()
+  expect Set.of(cells.map(each => each.cell)) == Set.of(modeled.keys())
+  for each in cells {
+    spots = modeled[each.cell]
+    expect each.width == wall.width_of(each.cell, spots)
+    expect each.thin_area == wall.thin_area(each.cell, spots)
+    expect each.is_cut == wall.is_cut(spots)
+  }
 }
 
 test "the brush can paint all that shows of each cell, but for ten times its width squared" (
@@ -83,7 +91,7 @@ fn deserves_blame(warp: Int, flaw: Flaw, steps: [Step]) -> Bool {
 
 fn strain_by(warp: Int, flaw: Flaw, steps: [Step]) -> F64 {
   squeezes = steps.filter(step => step.warp == warp).map(step => step.squeeze)
-  if flaw is :narrow(_) { return squeezes.sum(squeeze => max(squeeze, 1.0).ln()) }
+  if flaw is :narrow(_) | :thin { return squeezes.sum(squeeze => max(squeeze, 1.0).ln()) }
   squeezes.max() else panic("a suspect has a step")
 }
 
@@ -91,12 +99,17 @@ test "the model's offenders are found, and only warps that touch them are blamed
   _ = checked_blame(Wall.of(sample.plan()))
 }
 
-// Easing one warp moves the cells of the others, so a warp may come to touch an offender only in a
-// later round.
 test "each warp ends where the rounds that blame it leave it, or at full strength" (
   sample: Sample,
 ) {
-  asked = sample.plan()
+  check_rounds(sample.plan())
+}
+
+test "so do the warps of a spiral" (spiral: Spiral) { check_rounds(spiral.plan()) }
+
+// Easing one warp moves the cells of the others, so a warp may come to touch an offender only in a
+// later round.
+fn check_rounds(asked: Plan) {
   var wall = Wall.of(asked), last_blamed = Map<Int, (Wall, List<Blamed>)>()
   loop {
     blamed = checked_blame(wall)

@@ -1,4 +1,4 @@
-// The pixels of one cell, and how wide a round brush fits among them.
+// The pixels of one cell, and where a round brush fits among them.
 
 // The pixels of a row from `start` up to `end`.
 pub data Span { start: Int, end: Int }
@@ -33,28 +33,90 @@ pub fn Shape.width(self) -> Int {
 // A disc has this many pixels on each side of its center pixel.
 fn Shape.fits_disc(self, radius: Int) -> Bool {
   for middle in radius..@rows.size - radius {
-    if @rows[middle + radius].y - @rows[middle - radius].y != 2 * radius { continue }
-    var centers = narrowed(@rows[middle].spans, radius)
-
-    // The disc's top and bottom are tried first, since they're the likeliest to stick out.
-    for rise in reverse 1..radius + 1 {
-      if centers.is_empty() { break }
-      reach = (radius * radius + radius - rise * rise).isqrt()
-      centers = overlap(centers, narrowed(@rows[middle + rise].spans, reach))
-      centers = overlap(centers, narrowed(@rows[middle - rise].spans, reach))
-    }
-
-    if not centers.is_empty() { return true }
+    if not @centers_in(middle, radius).is_empty() { return true }
   }
 
   false
 }
 
-// Returns the pixels that have at least `reach` more of their span on each side.
-fn narrowed(spans: [Span], reach: Int) -> List<Span> {
-  spans
-    .filter(span => span.end - span.start > 2 * reach)
-    .map(span => Span { start: span.start + reach, end: span.end - reach })
+// Returns the pixels of the row at this index on which a disc is wholly inside the shape.
+fn Shape.centers_in(self, middle: Int, radius: Int) -> List<Span> {
+  if middle < radius or middle + radius >= @rows.size { return [] }
+  if @rows[middle + radius].y - @rows[middle - radius].y != 2 * radius { return [] }
+  var centers = List<Span>()
+  centers.extend(@rows[middle].spans)
+  keep_inside(edit centers, @rows[middle].spans, radius)
+
+  // The disc's top and bottom are tried first, since they're the likeliest to stick out.
+  for rise in reverse 1..radius + 1 {
+    if centers.is_empty() { break }
+    reach = reach_at(rise, radius)
+    keep_inside(edit centers, @rows[middle + rise].spans, reach)
+    keep_inside(edit centers, @rows[middle - rise].spans, reach)
+  }
+
+  centers
+}
+
+// Returns how many pixels a disc has on each side, this many rows from its center.
+fn reach_at(rise: Int, radius: Int) -> Int { (radius * radius + radius - rise * rise).isqrt() }
+
+// Returns the pixels that a disc can't cover from any position that's wholly inside the shape.
+pub fn Shape.thin_part(self, radius: Int) -> Shape {
+  centers = List.filled_by(@rows.size, middle => @centers_in(middle, radius))
+  var thin = Shape {}, missed = List<Span>()
+  for index, row in @rows {
+    missed.clear()
+    missed.extend(row.spans)
+
+    // No row is missing within a radius of a center, so there indexes differ as heights do.
+    for middle in max(index - radius, 0)..min(index + radius + 1, @rows.size) {
+      if missed.is_empty() { break }
+      remove_near(edit missed, centers[middle], reach_at(middle - index, radius))
+    }
+
+    for span in missed { thin.add(row.y, span) }
+  }
+
+  thin
+}
+
+// Returns the number of pixels.
+pub fn Shape.area(self) -> Int {
+  @rows.sum(row => row.spans.sum(span => span.end - span.start))
+}
+
+// Keeps the pixels that have at least `reach` of one of the bounds on each side. This and
+// `remove_near` run for each row of a disc on each row of a cell, so they reuse the list.
+fn keep_inside(edit spans: List<Span>, bounds: [Span], reach: Int) {
+  count = spans.size
+  var i = 0, j = 0
+  while i < count and j < bounds.size {
+    start = max(spans[i].start, bounds[j].start + reach)
+    end = min(spans[i].end, bounds[j].end - reach)
+    if start < end { spans.push(Span { start, end }) }
+    if end == spans[i].end { i += 1 } else { j += 1 }
+  }
+
+  spans.remove_range(0, count)
+}
+
+// Removes the pixels that are within `reach` of any of the centers.
+fn remove_near(edit spans: List<Span>, centers: [Span], reach: Int) {
+  count = spans.size
+  for i in 0..count {
+    var rest = spans[i]
+    for center in centers {
+      end = center.start - reach
+      if end >= rest.end { break }
+      if rest.start < end { spans.push(Span { start: rest.start, end }) }
+      rest.start = max(rest.start, center.end + reach)
+    }
+
+    if rest.start < rest.end { spans.push(rest) }
+  }
+
+  spans.remove_range(0, count)
 }
 
 pub fn overlap(a: [Span], b: [Span]) -> List<Span> {

@@ -52,6 +52,12 @@ test "agrees with trying every brush everywhere" (holes: List<(Coordinate, Coord
 
 test "a brush can't reach across a missing row" {
   expect shape_of(11, (_, y) => y != 5).width() == 5
+  expect shape_of(11, (_, y) => y != 1).thin_part(1) == shape_of(11, (_, y) => y == 0)
+}
+
+test "a brush misses only the corners of a square, and all of one that it doesn't fit in" {
+  square = shape_of(11, (_, _) => true)
+  expect [1, 2, 5, 6].map(radius => square.thin_part(radius).area()) == [0, 4, 24, 121]
 }
 
 test "the pixels near a shape are each listed once" (pixels: List<(Coordinate, Coordinate)>) {

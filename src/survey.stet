@@ -10,7 +10,8 @@ import ./warps
 pub data Measured {
   cell: Cell,
   shape: Shape,
-  width: Int,  // the diameter of the widest brush that fits, in millimeters
+  width: Int,      // the diameter of the widest brush that fits, in millimeters
+  thin_area: Int,  // the square millimeters that show, and that the plan's brush can't reach
   is_cut: Bool,
   is_folded: Bool,
 }
@@ -23,16 +24,17 @@ type Gathered {
 }
 
 pub fn measure(plan: Plan, traced: Tracing) -> List<Measured> {
+  paintable =
+    List.filled_by(traced.rows.size, index => paintable_spans(plan, index - traced.margin))
   var by_cell = Map<Cell, Gathered>()
   for index, runs in traced.rows {
     y = index - traced.margin
-    paintable = paintable_spans(plan, y)
     for run in runs {
       edit gathered = by_cell.get_or_insert(run.cell, Gathered {})
       span = Span { start: run.start, end: run.end }
       gathered.shape.add(y, span)
       if run.is_folded { gathered.is_folded = true }
-      shown = shape.overlap([span], paintable)
+      shown = shape.overlap([span], paintable[index])
       if shown != [span] { gathered.is_cut = true }
       if not shown.is_empty() { gathered.is_shown = true }
     }
@@ -45,6 +47,7 @@ pub fn measure(plan: Plan, traced: Tracing) -> List<Measured> {
       cell,
       shape: replace(edit gathered.shape, Shape {}),
       width: 0,
+      thin_area: 0,
       is_cut: gathered.is_cut,
       is_folded: gathered.is_folded,
     })
@@ -52,9 +55,24 @@ pub fn measure(plan: Plan, traced: Tracing) -> List<Measured> {
 
   cells.parallel_each((_, edit each) => {
     each.width = pixels_across(plan, traced.margin, each.cell, each.shape) * plan.pixel
+
+    // A brush fits in a plain cell, so one that covers a pixel of the wall is within the margin.
+    thin = each.shape.thin_part(plan.brush_radius())
+    thin_pixels = shown_part(thin, paintable, traced.margin).area()
+    each.thin_area = thin_pixels * plan.pixel * plan.pixel
   })
 
   cells
+}
+
+// `paintable` has the spans of each traced row.
+fn shown_part(whole: Shape, paintable: [List<Span>], margin: Int) -> Shape {
+  var shown = Shape {}
+  for row in whole.rows {
+    for span in shape.overlap(row.spans, paintable[margin + row.y]) { shown.add(row.y, span) }
+  }
+
+  shown
 }
 
 // `part` is what was traced of the cell. It may be only a tip, so if it's narrower than a plain

@@ -188,7 +188,8 @@ fn Wall.flaw_of(self, cell: Cell, spots: [Spot]) -> Flaw? {
     }
   }
 
-  if seam_lengths.any((_, length) => length > @plan.brush) { :merged } else { none }
+  if seam_lengths.any((_, length) => length > @plan.brush) { return :merged }
+  if @thin_area(cell, spots) > 10 * @plan.brush * @plan.brush { :thin } else { none }
 }
 
 // Returns what the warps do at the pixels in a cell and next to it, even past the margin.
