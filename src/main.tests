@@ -119,6 +119,24 @@ test "a spiral is left alone if it's behind a window, or the brush is fine enoug
   })
 }
 
+test "the report counts the scraps that edges leave" with scenarios {
+  (text, cells) = each(
+    ("wall 1010 600", "18, from 198 to 198 mm wide, of which edges cut 3, leaving 3"),
+    (
+      "wall 1030 610\ndoor left 210 width 380 height 400",
+      "24, from 198 to 198 mm wide, of which edges cut 13, leaving 10",
+    ),
+
+    // The brush is 11 pixels wide, so it fits in the strips at the right but not those at the top.
+    ("wall 422 220", "6, from 198 to 198 mm wide, of which edges cut 4, leaving 3"),
+  )
+  with_plan(text, () => {
+    printed = run_command("plan out").stdout
+    expect printed.lines().has("Cells: {cells} too small for the brush")
+    expect printed.lines().has("No warp was weakened.")
+  })
+}
+
 // A picture's rows of colors, from the floor up.
 type Pixels = List<List<List<u8>>>
 
