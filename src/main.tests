@@ -294,7 +294,10 @@ fn cells_line(wall: Wall) -> Text {
   if cells.is_empty() { return "Cells: none" }
   widths = cells.map((cell, spots) => wall.width_of(cell, spots)).sorted()
   range = "from {widths[0]} to {widths[widths.size - 1]} mm wide"
-  "Cells: {cells.size}, {range}, of which edges cut {cells.count((_, spots) => wall.is_cut(spots))}"
+  cut = cells.count((_, spots) => wall.is_cut(spots))
+  scraps = cells.count((_, spots) => wall.is_scrap(spots))
+  ending = if scraps == 0 { "" } else { ", leaving {scraps} too small for the brush" }
+  "Cells: {cells.size}, {range}, of which edges cut {cut}{ending}"
 }
 
 type PanelShare = Int where 1 <= it <= 3

@@ -53,6 +53,28 @@ test "the brush can paint all that shows of each cell, but for ten times its wid
   }
 }
 
+test "cutting cells to scraps, by an opening or the wall's edge, makes none offend" (
+  sample: Sample,
+  spiral: Spiral,
+) {
+  for asked in [sample.plan(), spiral.plan()] {
+    blank = Plan { ..asked, openings: [] }
+    expect offending_cells(blank).has_all(offending_cells(asked))
+
+    // A harsh warp may break a speck off a cell. That's no scrap, and it's measured alone if the
+    // rest is far off the wall.
+    larger = Plan { ..blank, width: asked.width + asked.cell, height: asked.height + asked.cell }
+    for cell in offending_cells(blank).difference(offending_cells(larger)) {
+      expect wall_model.is_in_pieces(Wall.of(larger).cells()[cell])
+    }
+  }
+}
+
+fn offending_cells(plan: Plan) -> Set<Cell> {
+  traced = tracing.trace(plan)
+  Set.of(flaws.find(plan, traced, survey.measure(plan, traced)).map(each => each.measured.cell))
+}
+
 type Turn = Int where -180 <= it <= 180
 
 test "turning the whole board leaves each cell as wide as it was" (sample: Sample, degrees: Turn) {

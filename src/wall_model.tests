@@ -121,6 +121,17 @@ fn Wall.whole_cell(self, cell: Cell, spots: [Spot]) -> Set<Spot> {
   whole
 }
 
+pub fn is_in_pieces(spots: [Spot]) -> Bool {
+  var apart = Set.of(spots[1..]), waiting: List<Spot> = [spots[0]]
+  while waiting.pop() is some((x, y)) {
+    for (dx, dy) in around {
+      if apart.swap_remove((x + dx, y + dy)) { waiting.push((x + dx, y + dy)) }
+    }
+  }
+
+  not apart.is_empty()
+}
+
 // Tries ever wider brushes at each of the pixels.
 fn widest_brush(spots: Set<Spot>) -> Int {
   2 * first_count(half => not spots.any(((x, y)) => has_room(spots, x, y, 2 * half + 1))) - 1
@@ -144,6 +155,11 @@ fn is_under_brush(dx: Int, dy: Int, diameter: Int) -> Bool {
 // The smallest odd number of pixels that's at least the brush's width.
 fn Wall.brush_pixels(self) -> Int {
   2 * first_count(half => (2 * half + 1) * @plan.pixel >= @plan.brush) + 1
+}
+
+pub fn Wall.is_scrap(self, spots: [Spot]) -> Bool {
+  shown = Set.of(spots.filter(((x, y)) => @pixels[y][x].is_shown))
+  not shown.any(((x, y)) => has_room(shown, x, y, @brush_pixels()))
 }
 
 // Dabs the brush wherever it's wholly inside the cell, even behind an opening or off the wall.
