@@ -6,10 +6,6 @@ SPEC.md leaves these open. Each has the answer that the program gives today.
 - **Must a weakened warp be the cause, or only touch the cell?** Touch it, and squeeze it most by
   itself. So twists of 400 and -400 degrees that undo each other are both weakened for a pinch that
   overlaps them. The alternative is to try easing each suspect, which is slower.
-- **Is a cell that a door, a window or the wall's edge cuts short a sliver?** No. Any curved
-  pattern leaves scraps along a straight edge, so easing for them would flatten every warp that
-  comes near one. A cell is measured as though the pattern went on behind the edge, so a fold
-  in the hidden part of a cell that shows is eased too.
 - **When do two cells share a side, in a picture made of pixels?** Diagonal neighbors have the same
   color and meet at a corner, and pixels blur a slanted corner into a short seam. A seam up to the
   brush's width counts as a corner. A longer one counts as a side, and is eased away.
@@ -22,7 +18,8 @@ SPEC.md leaves these open. Each has the answer that the program gives today.
 
 ## Rules that must always hold
 1. Cells that share a side have different colors.
-2. No cell on my wall is folded over, or too small for my brush.
+2. No cell on my wall is folded over, or too small for my brush, except for scraps that a door, a
+   window or the wall's edge cuts short. A scrap is counted, and never weakens a warp.
 3. A warp is weakened only if it touches an offending cell. It's never moved, strengthened or
    reversed.
 4. I'm told of every warp that was changed, and by how much.
@@ -43,6 +40,8 @@ SPEC.md leaves these open. Each has the answer that the program gives today.
 - If a weakened warp can have its full strength back once the others are eased, it gets it, and
   isn't reported.
 - The report gives each warp's whole change, and the cell that forced its last step.
+- A cell is measured as though the pattern went on behind each edge, so a fold in the hidden part
+  of a cell that shows is eased too.
 - A cell that doesn't show at all never offends. One that does is looked at up to one plain cell's
   side beyond the wall's edge. For its width it's followed further, until it ends or turns out as
   wide as a plain cell. So the report may understate a swollen cell that's mostly off the wall.

@@ -88,7 +88,9 @@ fn cell_summary(cells: [Measured]) -> Text {
   widths = cells.map(each => each.width)
   (some(narrowest), some(widest)) = (widths.min(), widths.max()) else return "Cells: none"
   cut = cells.count(each => each.is_cut)
-  "Cells: {cells.size}, from {narrowest} to {widest} mm wide, of which edges cut {cut}"
+  scraps = cells.count(each => each.is_scrap)
+  ending = if scraps == 0 { "" } else { ", leaving {scraps} too small for the brush" }
+  "Cells: {cells.size}, from {narrowest} to {widest} mm wide, of which edges cut {cut}{ending}"
 }
 
 fn panel_summary(plan: Plan) -> Text {

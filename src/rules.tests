@@ -38,6 +38,7 @@ fn check_measures(asked: Plan) {
     expect each.width == wall.width_of(each.cell, spots)
     expect each.thin_area == wall.thin_area(each.cell, spots)
     expect each.is_cut == wall.is_cut(spots)
+    expect each.is_scrap == (wall.is_cut(spots) and wall.is_scrap(spots))
   }
 }
 

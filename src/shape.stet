@@ -31,7 +31,7 @@ pub fn Shape.width(self) -> Int {
 }
 
 // A disc has this many pixels on each side of its center pixel.
-fn Shape.fits_disc(self, radius: Int) -> Bool {
+pub fn Shape.fits_disc(self, radius: Int) -> Bool {
   for middle in radius..@rows.size - radius {
     if not @centers_in(middle, radius).is_empty() { return true }
   }

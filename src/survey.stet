@@ -13,6 +13,7 @@ pub data Measured {
   width: Int,      // the diameter of the widest brush that fits, in millimeters
   thin_area: Int,  // the square millimeters that show, and that the plan's brush can't reach
   is_cut: Bool,
+  is_scrap: Bool,  // It's cut, and what shows has no room for the brush.
   is_folded: Bool,
 }
 
@@ -49,17 +50,20 @@ pub fn measure(plan: Plan, traced: Tracing) -> List<Measured> {
       width: 0,
       thin_area: 0,
       is_cut: gathered.is_cut,
+      is_scrap: false,
       is_folded: gathered.is_folded,
     })
   }
 
+  radius = plan.brush_radius()
   cells.parallel_each((_, edit each) => {
     each.width = pixels_across(plan, traced.margin, each.cell, each.shape) * plan.pixel
 
     // A brush fits in a plain cell, so one that covers a pixel of the wall is within the margin.
-    thin = each.shape.thin_part(plan.brush_radius())
-    thin_pixels = shown_part(thin, paintable, traced.margin).area()
-    each.thin_area = thin_pixels * plan.pixel * plan.pixel
+    thin = shown_part(each.shape.thin_part(radius), paintable, traced.margin)
+    each.thin_area = thin.area() * plan.pixel * plan.pixel
+    each.is_scrap =
+      each.is_cut and not shown_part(each.shape, paintable, traced.margin).fits_disc(radius)
   })
 
   cells

@@ -11,7 +11,10 @@ expect_line usage
 
 "$PROGRAM" "$(dirname "$0")/../examples/hoop.mural" hoop > printed
 cmp printed hoop/report.txt
+expect_line 'of which edges cut 1, leaving 1 too small for the brush'
 expect_line 'Weakened 2 of 5 warps'
+expect_line 'twist from 400 degrees to 182 degrees'
+expect_line 'ring from 120% to 74%'
 expect_line 'openings     2.850 m2'
 test "$(ls hoop/panel-*.svg | wc -l)" -eq 24
 
