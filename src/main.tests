@@ -173,18 +173,27 @@ fn read_svg(path: Str) -> Pixels? {
   rows.reversed()
 }
 
+// Counts A to Z, then AA to ZZ, and so on.
+fn next_column(letters: Str) -> Text {
+  last = letters.bytes.last() else return "A"
+  rest = letters.first_bytes(letters.size - 1)
+  if last == 'Z' { "{next_column(rest)}A" } else { "{rest}{Char(last + 1)}" }
+}
+
 // Joins the panels by their names alone, as the muralist would.
 fn reassembled(read_panel: fn(Str) -> Pixels?) -> Pixels {
-  var whole: Pixels = []
-  for number in 1..100 {
+  var whole: Pixels = [], number = 1
+  loop {
     var band = read_panel("A{number}") else break
-    for letter in "BCDEFGHIJKLMNOPQRSTUVWXYZ".chars {
-      panel = read_panel("{letter}{number}") else break
+    var letters = "B"
+    while read_panel("{letters}{number}") is some(panel) {
       expect panel.size == band.size
       for y, row in panel { band[y].extend(row) }
+      letters = next_column(letters)
     }
 
     whole.extend(band)
+    number += 1
   }
 
   whole
@@ -217,6 +226,42 @@ test "the saved panels fit back together into the saved design" with scenarios {
     expect read_svg("sheets/design.svg") == design
     expect reassembled(name => read_svg("sheets/panel-{name}.svg")) == design
   })
+}
+
+test "every panel that the report counts is saved, however many there are" with scenarios {
+  set_time_limit(120s)
+  format = each(Format.all)
+  (text, count, last) = each(
+    ("wall 270 330\npanel 10 10", 891, "AA33"),
+
+    // Small, twisted cells make a panel differ from its neighbors.
+    (
+      "wall 270 330\npanel 10 10\ncell 14\nbrush 6\ntwist at 135 165 radius 300 degrees 30",
+      891,
+      "AA33",
+    ),
+    ("wall 2816 4\npanel 4 4\ncell 6\nbrush 6", 704, "AAB1"),
+    ("wall 4 4004\npanel 4 4\ncell 6\nbrush 6", 1001, "A1001"),
+  )
+  with_plan(text, () => {
+    printed = run_command("plan out --format {format.name}").stdout
+    expect printed.lines().has("Panels: {count}, from A1 at the bottom left to {last}, at zoom 2")
+    expect_panels(format, read_picture("design", format) else panic("there's no design"))
+    expect read_picture("panel-{last}", format) is not none
+  })
+}
+
+fn read_picture(name: Str, format: Format) -> Pixels? {
+  match format {
+    :svg => read_svg("out/{name}.svg")
+    :ppm => read_ppm("out/{name}.ppm")
+  }
+}
+
+// An SVG is read in its own units, and a PPM has the default zoom.
+fn expect_panels(format: Format, design: Pixels) {
+  expect reassembled(name => read_picture("panel-{name}", format))
+    == enlarged(design, if format == :ppm { 2 } else { 1 })
 }
 
 test "each saved SVG frames its whole picture, and a panel is an enlarged sheet" with scenarios {
@@ -320,17 +365,8 @@ test "the saved mural is the plan with the printed changes, and has the printed 
     expect printed.lines().has(cells_line(wall))
     paints = wall.paints()
     design = paints.map(row => row.map(paint => color_of(paint)))
-    match format {
-      :svg => {
-        expect read_svg("out/design.svg") == design
-        expect reassembled(name => read_svg("out/panel-{name}.svg")) == design
-      }
-      :ppm => {
-        expect read_ppm("out/design.ppm") == design
-        expect reassembled(name => read_ppm("out/panel-{name}.ppm")) == enlarged(design, 2)
-      }
-    }
-
+    expect read_picture("design", format) == design
+    expect_panels(format, design)
     expect read_svg("out/key.svg") == design
     for (paint, name) in [(Paint.first, "#14213d"), (:second, "#f4ecd8"), (:bare, "openings")] {
       expect_area(printed, name, paints.sum(row => row.count(each => each == paint)), asked.pixel)

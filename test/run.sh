@@ -18,6 +18,11 @@ expect_line 'ring from 120% to 74%'
 expect_line 'openings     2.850 m2'
 test "$(ls hoop/panel-*.svg | wc -l)" -eq 24
 
+printf 'wall 270 330\npanel 10 10\n' > plan
+"$PROGRAM" plan mosaic > printed
+expect_line 'Panels: 891, from A1 at the bottom left to AA33,'
+test "$(ls mosaic | grep -c '^panel-')" -eq 891
+
 # The side of a warehouse, in 90 million pixels.
 cat > plan <<END
 wall 30000 12000
