@@ -23,7 +23,8 @@ SPEC.md leaves these open. Each has the answer that the program gives today.
 3. A warp is weakened only if it touches an offending cell. It's never moved, strengthened or
    reversed.
 4. I'm told of every warp that was changed, and by how much.
-5. The panels fit back together into the design, with no pixel missing or repeated.
+5. The panels fit back together into the design, with no pixel missing or repeated. Every panel that
+   the report counts is saved, however many there are.
 6. Doors and windows get no paint, and the areas of the colors add up to the rest of the wall.
 7. No cell on my wall has more arm that's too thin for my brush than ten times the square of the
    brush's width.

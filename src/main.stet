@@ -19,13 +19,14 @@ Options is cli.Cli { plan as "PLAN", folder as "FOLDER", format as "--format" }
 type Failure = bad_plan(Mistake) | unusable_input(Text)
 
 fn run(options: Options) {
-  // What's handed over to be saved is the eased plan's design, and a report of each change.
+  // What's handed over to be saved is the eased plan's design, and a report that matches it.
   claim before output.save(_, _, used, design, summary) {
     any easing.ease(asked) returned outcome {
       (any plan.parse returned parsed { parsed == asked })
         and used == outcome.plan
         and design.shows(used)
         and report.tells_each_change(summary, asked, used)
+        and report.counts_panels(summary, used)
     }
   }
 

@@ -1,6 +1,6 @@
 // Saves a mural's files in a folder.
 import io
-import ./panels
+import ./panels { Panel }
 import ./picture { Picture }
 import ./plan { Plan, max_length }
 import ./ppm
@@ -13,6 +13,15 @@ const report_name = "report.txt"
 // Replaces the mural in the folder. The old one is removed first, so that panels of two designs are
 // never mixed. The report goes first and comes last, so a folder that has one is complete.
 pub fn save(folder: Path, format: Format, plan: Plan, design: Picture, report: Str) {
+  // Every panel is saved, and nothing is removed once one has been.
+  claim if succeeds {
+    every panel in plan.tiling().panels() {
+      save_panel(folder, format, plan, design, panel) returned _
+    }
+  }
+
+  claim before io.remove(_, _) { save_panel never called }
+
   io.make_folders(folder)
   _lock = io.lock("{folder}/")
   io.remove("{folder}/{report_name}")
@@ -52,11 +61,26 @@ fn save_pictures(folder: Path, format: Format, plan: Plan, design: Picture) {
   })
 
   io.save("{folder}/key.svg", svg.key(plan, design))
-  for panel in plan.tiling().panels() {
-    part = design.crop(panel.area)
-    io.save_with("{folder}/panel-{panel.name()}.{format.name}", add => match format {
-      :svg => add(svg.sheet(plan, panel, part))
-      :ppm => ppm.write(part, plan.palette, plan.zoom, add)
-    })
+  for panel in plan.tiling().panels() { save_panel(folder, format, plan, design, panel) }
+}
+
+fn save_panel(folder: Path, format: Format, plan: Plan, design: Picture, panel: Panel) {
+  claim if succeeds { io.save_with(panel_path(folder, format, panel)) returned _ }
+
+  // It's drawn from its own part of the design.
+  claim before svg.sheet(_, drawn, picture) {
+    drawn == panel and picture == design.crop(panel.area)
   }
+
+  claim before ppm.write(picture, _, _, _) { picture == design.crop(panel.area) }
+
+  part = design.crop(panel.area)
+  io.save_with(panel_path(folder, format, panel), add => match format {
+    :svg => add(svg.sheet(plan, panel, part))
+    :ppm => ppm.write(part, plan.palette, plan.zoom, add)
+  })
+}
+
+fn panel_path(folder: Path, format: Format, panel: Panel) -> Path {
+  "{folder}/panel-{panel.name()}.{format.name}"
 }

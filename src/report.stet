@@ -31,8 +31,13 @@ spec fn lists_changes(text: [u8], warps: [Eased]) -> Bool {
   }
 }
 
+pub spec fn counts_panels(text: [u8], plan: Plan) -> Bool {
+  text.contains("Panels: {plan.tiling().panels().size},")
+}
+
 pub fn describe(outcome: Outcome, design: Picture) -> Text {
   claim lists_changes(result, outcome.warps)
+  claim counts_panels(result, outcome.plan)
 
   plan = outcome.plan
   """
