@@ -1,21 +1,5 @@
 # Notes
 
-## Open questions
-SPEC.md leaves these open. Each has the answer that the program gives today.
-
-- **Must a weakened warp be the cause, or only touch the cell?** Touch it, and squeeze it most by
-  itself. So twists of 400 and -400 degrees that undo each other are both weakened for a pinch that
-  overlaps them. The alternative is to try easing each suspect, which is slower.
-- **When do two cells share a side, in a picture made of pixels?** Diagonal neighbors have the same
-  color and meet at a corner, and pixels blur a slanted corner into a short seam. A seam up to the
-  brush's width counts as a corner. A longer one counts as a side, and is eased away.
-- **Must the offending cell be in the design as it was asked for?** No. Easing one warp moves the
-  cells of the others, and may spoil one that was sound. A warp that touches it then may be weakened.
-- **Does a fold count if it misses every pixel's center?** No, since no picture shows it. The
-  alternative is to ease every swell, pinch and ring that's over 100%.
-- **May a cell be larger than the wall?** Yes, though a huge one takes minutes to measure. The
-  alternative is to refuse the plan.
-
 ## Rules that must always hold
 1. Cells that share a side have different colors.
 2. No cell on my wall is folded over, or too small for my brush, except for scraps that a door, a
@@ -30,12 +14,19 @@ SPEC.md leaves these open. Each has the answer that the program gives today.
    brush's width.
 
 ## Other rules
+- Diagonal neighbors have the same color and meet at a corner, which pixels may blur into a short
+  seam. A seam up to the brush's width counts as a corner. A longer one is a side, and is eased away.
+- A fold that misses every pixel's center doesn't count, since no picture shows it.
 - The brush is a disc of the smallest odd number of pixels that's at least its width. The limit on
   thin arms goes by the width in the plan.
 - A cell is reported by the first of its flaws: folded, narrow, crushed, run together, or thin.
 - An offending cell is blamed on one warp: one that folds it if there is one, or else the one that
   squeezes it most. For a narrow or a thin cell that's over the whole cell, and otherwise at one
   spot. A warp touches a cell if it reaches a pixel in the cell or next to it.
+- A warp has only to touch the cell, and needn't be the cause. So twists of 400 and -400 degrees that
+  undo each other are both weakened for a pinch that overlaps them.
+- The offending cell needn't be in the design as it was asked for. Easing one warp moves the cells of
+  the others, and may spoil one that was sound. A warp that touches it then may be weakened.
 - A warp is weakened as a whole, a sixteenth at a time. It ends at the first step where nothing is
   blamed on it, which may be less than the most that could be painted.
 - If a weakened warp can have its full strength back once the others are eased, it gets it, and
@@ -48,6 +39,7 @@ SPEC.md leaves these open. Each has the answer that the program gives today.
   wide as a plain cell. So the report may understate a swollen cell that's mostly off the wall.
 - A cell's width is an odd number of pixels, rounded down. A plan whose plain cells are too small
   for the brush is refused, since no easing could mend that.
+- A cell may be larger than the wall, though a huge one takes minutes to measure.
 - A pixel belongs to the wall, the opening and the cell that its center is in. Areas count pixels.
 - A panel's size is rounded down to whole pixels, and the top and right panels take what's left. A
   panel that's all door or window is still saved.

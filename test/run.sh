@@ -18,6 +18,17 @@ expect_line 'ring from 120% to 74%'
 expect_line 'openings     2.850 m2'
 test "$(ls hoop/panel-*.svg | wc -l)" -eq 24
 
+# README.md warns of what larger pixels or a finer brush cost a twist, and gives the remedy.
+expect_twist() {
+  printf 'wall 3000 2400\ntwist at 1500 1200 radius 900 degrees 360\n%b' "$1" > plan
+  "$PROGRAM" plan twist > printed
+  expect_line "twist from 360 degrees to $2 degrees"
+}
+expect_twist '' 225
+expect_twist 'pixel 5' 106
+expect_twist 'brush 6' 131
+expect_twist 'brush 6\npixel 1' 171
+
 printf 'wall 270 330\npanel 10 10\n' > plan
 "$PROGRAM" plan mosaic > printed
 expect_line 'Panels: 891, from A1 at the bottom left to AA33,'
