@@ -24,7 +24,7 @@
   squeezes it most. For a narrow or a thin cell that's over the whole cell, and otherwise at one
   spot. A warp touches a cell if it reaches a pixel in the cell or next to it.
 - A warp has only to touch the cell, and needn't be the cause. So twists of 400 and -400 degrees that
-  undo each other are both weakened for a pinch that overlaps them.
+  undo each other may both be weakened for a pinch that overlaps them.
 - The offending cell needn't be in the design as it was asked for. Easing one warp moves the cells of
   the others, and may spoil one that was sound. A warp that touches it then may be weakened.
 - A warp is weakened as a whole, a sixteenth at a time. It ends at the first step where nothing is
