@@ -12,6 +12,11 @@
 6. Doors and windows get no paint, and the areas of the colors add up to the rest of the wall.
 7. No cell on my wall has more arm that's too thin for my brush than ten times the square of the
    brush's width.
+8. If I trace the saved patterns, and snap the plain board everywhere else, I get every line of the
+   eased design to within a pixel, and no other line.
+9. A dot is never on the second color, a door or a window.
+10. A folder with a report has exactly the patterns that it counts, all from that design.
+11. Paper never changes the design, the easing or the panels.
 
 ## Other rules
 - Diagonal neighbors have the same color and meet at a corner, which pixels may blur into a short
@@ -43,6 +48,16 @@
 - A pixel belongs to the wall, the opening and the cell that its center is in. Areas count pixels.
 - A panel's size is rounded down to whole pixels, and the top and right panels take what's left. A
   panel that's all door or window is still saved.
+- The overlap is held to half of the paper's shorter side, even where the wall cuts a sheet smaller.
+- A stroke passes between two pixels where the warped board's own line does, so a plain line is
+  drawn just where I'd snap it. Where pixels blur a corner into a seam, the strokes turn back on
+  each side of it, and a pixel that's broken off a sharp tip gets a small loop.
+- A line that runs right along a sheet's edge is drawn on that sheet. The wall's edge gets no line.
+- A dot is 4 mm across, or 2 mm with `pixel 1`. It's where the cell's part on that sheet is widest,
+  so two sheets may dot one cell in different places.
+- Crosses are at a sheet's corners, so two strips that meet there share one. A cross is up to 20 mm
+  across, and smaller where the overlap is narrow, or a last sheet adds little to the one before.
+- The counts on the Patterns line have no commas, like those of cells and panels.
 - Openings have to be inside the wall, and may overlap. A warp's center may be off the wall.
 - A length is at most 1,000,000 mm, a strength or an angle 10,000, and the zoom 1,000. A ring's
   width is at most twice its radius. Only memory limits the number of pixels.
