@@ -439,6 +439,14 @@ test "a mistake in the plan exits with 1" with scenarios {
   })
 }
 
+test "so does an overlap that's too wide or too narrow" with scenarios {
+  with_plan("wall 1000 800\npaper 500 400 overlap {each("202", "9\npixel 5")}", () => {
+    result = run_command("plan out")
+    expect result.exit_code == 1 and result.stdout == ""
+    expect result.stderr.starts_with("mural: line 2: the overlap ")
+  })
+}
+
 test "a plan that can't be read exits with 2" with scenarios {
   with_plan("", () => {
     expect run_command("x out")

@@ -2,7 +2,8 @@
 // are measured from the wall's bottom left corner.
 import codec
 import ./board { Paint, Point }
-import ./panels { Tiling }
+import ./panels { Panel, Tiling }
+import ./paper { Paper, least_overlap }
 import ./rect { Rect }
 import ./warps { Kind, Warp, max_strength }
 
@@ -47,6 +48,7 @@ pub data Plan {
   panel_width: Length = 1000,
   panel_height: Length = 1000,
   zoom: Zoom = 2,
+  paper: Paper? = none,
   openings: List<Opening> = [],
   warps: List<Warp> = [],
 }
@@ -118,6 +120,11 @@ pub fn Plan.tiling(self) -> Tiling {
   }
 }
 
+// Returns all the sheets of paper that cover the wall, whether or not they need a pattern.
+pub fn Plan.sheets(self) -> List<Panel> {
+  if @paper is some(size) { size.sheets(@columns(), @rows()) } else { [] }
+}
+
 // The line is none if the mistake isn't on any one line.
 pub data Mistake { line: Int?, message: Text }
 
@@ -129,6 +136,7 @@ table Keyword | form: Str                                       | may_repeat: Bo
   colors      | "colors #RRGGBB #RRGGBB"                        | false
   panel       | "panel WIDTH HEIGHT"                            | false
   zoom        | "zoom TIMES"                                    | false
+  paper       | "paper WIDTH HEIGHT overlap LENGTH"             | false
   door        | "door left X width W height H"                  | true
   window      | "window left X sill Y width W height H"         | true
   swell       | "swell at X Y radius R strength PERCENT"        | true
@@ -160,6 +168,10 @@ pub fn parse(text: Str) -> Plan {
   var plan = Plan { width: wall.length(0), height: wall.length(1) }
   for line in lines { plan.apply(line) }
   plan.check_sizes()
+  if lines.first_where(each => each.keyword == :paper) is some(line) {
+    plan.paper = line.paper(plan.pixel)
+  }
+
   plan
 }
 
@@ -175,6 +187,7 @@ fn Plan.apply(edit self, line: Line) {
       @panel_height = line.length(1)
     }
     :zoom => @zoom = line.whole_number(0, 1, max_zoom)
+    :paper => {}  // It's read last, once the size of a pixel is known.
     :door => @add_opening(Opening {
       line: line.number,
       left: line.offset(0),
@@ -291,4 +304,18 @@ fn Line.palette(self) -> Palette {
   second = @color(1)
   if first == second { fail @mistake("the two colors have to differ") }
   Palette { first, second }
+}
+
+// Each length is rounded down to whole pixels.
+fn Line.paper(self, pixel: Length) -> Paper {
+  width = @length(0) / pixel
+  height = @length(1) / pixel
+  most = min(width, height) / 2
+  if @values[2].to_int() is some(overlap) and least_overlap <= overlap / pixel <= most {
+    return Paper { width, height, overlap: overlap / pixel }
+  }
+
+  low = "at least {least_overlap} pixels ({least_overlap * pixel} mm)"
+  high = "at most half the sheet's shorter side ({most * pixel} mm)"
+  fail @mistake("the overlap has to be a whole number that's {low}, and {high}")
 }

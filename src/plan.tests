@@ -86,6 +86,34 @@ test "an opening has to be inside the wall" {
   expect refusal("wall 600 300\n{opening}") == "2: it doesn't fit in the wall"
 }
 
+test "paper is rounded down to whole pixels, even if their size comes later" {
+  expect parse("wall 1000 800\npaper 404 304 overlap 154\npixel 5").paper
+    == Paper { width: 80, height: 60, overlap: 30 }
+  expect parse("wall 1000 800\npaper 8 9 overlap 4").paper
+    == Paper { width: 4, height: 4, overlap: 2 }
+}
+
+test "an overlap is from two pixels to half the sheet's shorter side" {
+  (rest, least, most) = each(
+    ("500 400 overlap 202", 4, 200),
+    ("400 500 overlap 202", 4, 200),
+    ("500 403 overlap 202", 4, 200),
+    ("500 400 overlap 9\npixel 5", 10, 200),
+    ("500 400 overlap 0", 4, 200),
+    ("500 400 overlap -20", 4, 200),
+    ("500 400 overlap 20.5", 4, 200),
+    ("500 400 overlap 1000001", 4, 200),
+    ("1 1 overlap 4", 4, 0),
+  )
+  low = "at least 2 pixels ({least} mm)"
+  high = "at most half the sheet's shorter side ({most} mm)"
+  expect refusal("wall 1000 800\npaper {rest}")
+    == "2: the overlap has to be a whole number that's {low}, and {high}"
+}
+
+expect refusal("wall 90 90\npaper 8 8 overlap 4\npaper 8 8 overlap 4")
+  == "3: there's already a line for paper"
+
 test "one color spelled two ways is refused" {
   expect refusal("wall 600 300\ncolors #abcdef #ABCDEF") == "2: the two colors have to differ"
 }
