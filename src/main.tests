@@ -409,6 +409,28 @@ test "the plan is never replaced" with scenarios {
   })
 }
 
+test "a run without paper removes old patterns, but not what only looks like one" with scenarios {
+  stale = ["A1.svg", "AB12.svg", "key.svg"]
+  mine = ["A1.ppm", "key.ppm", "A01.svg", "notes.svg", "A1.svg.bak", ".svg"]
+  with_plan("wall 200 200", () => {
+    for ending in stale { write_file("out/pattern-{ending}", "stale") }
+    for ending in mine { write_file("out/pattern-{ending}", "mine") }
+    expect run_command("plan out").exit_code == 0
+    for ending in stale { expect read_file("out/pattern-{ending}") is none }
+    for ending in mine { expect read_file("out/pattern-{ending}") == "mine" }
+  })
+}
+
+test "a plan that has a pattern's name is never replaced" with scenarios {
+  path = each("out/pattern-B2.svg", "out/pattern-key.svg")
+  with_plan("", () => {
+    write_file(path, "wall 600 400\n")
+    expect run_command("{path} out")
+      == CommandResult { exit_code: 2, stderr: "mural: the mural's files would replace the plan\n" }
+    expect read_file(path) == "wall 600 400\n"
+  })
+}
+
 test "two runs into one folder leave one whole mural" with scenarios {
   with_plan(small_mural("40 50", 1), () => {
     write_file("other", small_mural("70 30", 1))

@@ -1,6 +1,7 @@
 // Saves a mural's files in a folder.
 import io
 import ./panels { Panel }
+import ./paper { least_overlap }
 import ./picture { Picture }
 import ./plan { Plan, max_length }
 import ./ppm
@@ -9,6 +10,9 @@ import ./svg
 pub type Format = svg | ppm
 
 const report_name = "report.txt"
+
+// A wall has up to this many each way. The smallest sheet is two overlaps long, and adds one.
+const most_sheets = max_length / least_overlap - 1
 
 // Replaces the mural in the folder. The old one is removed first, so that panels of two designs are
 // never mixed. The report goes first and comes last, so a folder that has one is complete.
@@ -44,6 +48,10 @@ fn is_mural_file(name: Str) -> Bool {
   if name == report_name or name == "key.svg" { return true }
   (stem, some(extension)) = name.cut('.') else return false
   if Format.from_name(extension) is none { return false }
+  if stem.strip_prefix("pattern-") is some(sheet) {
+    return extension == "svg" and (sheet == "key" or panels.is_name(sheet, most_sheets))
+  }
+
   panel = stem.strip_prefix("panel-") else return stem == "design"
   panels.is_name(panel, max_length)  // A panel is at least a millimeter.
 }

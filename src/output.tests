@@ -1,4 +1,5 @@
 import ./panels { Panel }
+import ./plan
 import ./rect { Rect }
 
 // The largest wall, in the smallest panels, has this many each way.
@@ -25,4 +26,13 @@ test "a name is a panel's exactly if some mural has that panel" (
       }
     }
   }
+}
+
+test "a name is a pattern's up to the last sheet of the longest wall, and no further" {
+  wall = each("1000000 1", "1 1000000")
+  sheets = plan.parse("wall {wall}\npixel 1\npaper 4 4 overlap 2").sheets()
+  var sheet = copy sheets[sheets.size - 1]
+  expect is_mural_file("pattern-{sheet.name()}.svg")
+  if sheet.row > 0 { sheet.row += 1 } else { sheet.column += 1 }
+  expect not is_mural_file("pattern-{sheet.name()}.svg")
 }
