@@ -20,6 +20,13 @@ pub fn attribute(element: Str, name: Str) -> Str {
   value.cut('"').0
 }
 
+// Counts A to Z, then AA to ZZ, and so on.
+pub fn next_column(letters: Str) -> Text {
+  last = letters.bytes.last() else return "A"
+  rest = letters.first_bytes(letters.size - 1)
+  if last == 'Z' { "{next_column(rest)}A" } else { "{rest}{Char(last + 1)}" }
+}
+
 pub type AnyKind = swell | pinch | twist | ring
 
 pub fn AnyKind.of_width(self, width: Int) -> Kind {

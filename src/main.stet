@@ -3,6 +3,7 @@ import io
 import system
 import ./easing
 import ./output { Format }
+import ./patterns
 import ./picture
 import ./plan { Mistake }
 import ./report
@@ -20,7 +21,7 @@ type Failure = bad_plan(Mistake) | unusable_input(Text)
 
 fn run(options: Options) {
   // What's handed over to be saved is the eased plan's design, and a report that matches it.
-  claim before output.save(_, _, used, design, summary) {
+  claim before output.save(_, _, used, design, _, summary) {
     any easing.ease(asked) returned outcome {
       (any plan.parse returned parsed { parsed == asked })
         and used == outcome.plan
@@ -32,7 +33,7 @@ fn run(options: Options) {
 
   // That same report is printed.
   claim if succeeds {
-    any output.save(_, _, _, _, summary) returned _ { io.printed() == summary.bytes }
+    any output.save(_, _, _, _, _, summary) returned _ { io.printed() == summary.bytes }
   }
 
   file = options.plan.path()
@@ -45,8 +46,9 @@ fn run(options: Options) {
 
   outcome = easing.ease(asked)
   design = picture.paint_wall(outcome.plan, outcome.traced)
+  drawn = patterns.draw(outcome.plan, design)
   summary = report.describe(outcome, design)
-  output.save(folder, options.format, outcome.plan, design, summary)
+  output.save(folder, options.format, outcome.plan, design, drawn, summary)
   io.write_stdout(summary)
 }
 

@@ -5,9 +5,10 @@ import server/scenarios {
   CommandResult, check_concurrent, read_file, read_file_bytes, run_command, write_file,
 }
 import ./board { Paint }
-import ./helpers { attribute }
+import ./helpers { attribute, next_column }
+import ./pattern_model { PaperLine, Papered }
 import ./plan { Plan }
-import ./samples { Sample }
+import ./samples { Sample, SamplePaper, Spiral }
 import ./wall_model { Wall }
 
 // Runs a test's commands on a machine that has this text in the file "plan".
@@ -171,13 +172,6 @@ fn read_svg(path: Str) -> Pixels? {
   }
 
   rows.reversed()
-}
-
-// Counts A to Z, then AA to ZZ, and so on.
-fn next_column(letters: Str) -> Text {
-  last = letters.bytes.last() else return "A"
-  rest = letters.first_bytes(letters.size - 1)
-  if last == 'Z' { "{next_column(rest)}A" } else { "{rest}{Char(last + 1)}" }
 }
 
 // Joins the panels by their names alone, as the muralist would.
@@ -372,6 +366,28 @@ test "the saved mural is the plan with the printed changes, and has the printed 
       expect_area(printed, name, paints.sum(row => row.count(each => each == paint)), asked.pixel)
     }
   })
+}
+
+// Runs a plan with this paper, and compares what's saved with the model.
+fn check_patterns(text: Str, paper: PaperLine, format: Format) {
+  model = Papered.of(easing.ease(plan.parse(text)).plan, paper)
+  design = model.paints.map(row => row.map(paint => color_of(paint)))
+  with_plan("{text}\n{paper.text()}", () => {
+    result = run_command("plan out --format {format.name}")
+    expect result.exit_code == 0
+    expect read_picture("design", format) == design
+    expect read_svg("out/pattern-key.svg") == design
+    model.check_key(read_file("out/pattern-key.svg") else panic("there's no key"))
+  })
+}
+
+test "the saved patterns are the model's" (sample: Sample, paper: SamplePaper, format: Format)
+    with scenarios {
+  check_patterns(sample.text(), paper.line(sample.pixel), format)
+}
+
+test "so are a spiral's patterns" (twisted: Spiral, paper: SamplePaper) with scenarios {
+  check_patterns(twisted.text(), paper.line(twisted.pixel), :svg)
 }
 
 test "a new mural removes the old one's files, and no others" with scenarios {

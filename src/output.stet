@@ -2,6 +2,7 @@
 import io
 import ./panels { Panel }
 import ./paper { least_overlap }
+import ./patterns { Pattern }
 import ./picture { Picture }
 import ./plan { Plan, max_length }
 import ./ppm
@@ -16,7 +17,14 @@ const most_sheets = max_length / least_overlap - 1
 
 // Replaces the mural in the folder. The old one is removed first, so that panels of two designs are
 // never mixed. The report goes first and comes last, so a folder that has one is complete.
-pub fn save(folder: Path, format: Format, plan: Plan, design: Picture, report: Str) {
+pub fn save(
+  folder: Path,
+  format: Format,
+  plan: Plan,
+  design: Picture,
+  patterns: [Pattern],
+  report: Str,
+) {
   // Every panel is saved, and nothing is removed once one has been.
   claim if succeeds {
     every panel in plan.tiling().panels() {
@@ -31,6 +39,7 @@ pub fn save(folder: Path, format: Format, plan: Plan, design: Picture, report: S
   io.remove("{folder}/{report_name}")
   for name in mural_files(folder) { io.remove("{folder}/{name}") }
   save_pictures(folder, format, plan, design)
+  save_patterns(folder, plan, design, patterns)
   io.save("{folder}/{report_name}", report)
 }
 
@@ -91,4 +100,11 @@ fn save_panel(folder: Path, format: Format, plan: Plan, design: Picture, panel: 
 
 fn panel_path(folder: Path, format: Format, panel: Panel) -> Path {
   "{folder}/panel-{panel.name()}.{format.name}"
+}
+
+fn save_patterns(folder: Path, plan: Plan, design: Picture, patterns: [Pattern]) {
+  if plan.paper is some(paper) {
+    sheets = patterns.map(pattern => pattern.sheet)
+    io.save("{folder}/pattern-key.svg", svg.pattern_key(plan, design, paper, sheets))
+  }
 }

@@ -1,6 +1,7 @@
 // Small plans for generated tests. Lengths are drawn in tenths of a pixel, so that a plan has few
 // pixels at any scale, and its edges fall anywhere within them.
 import ./helpers { AnyKind }
+import ./pattern_model { PaperLine }
 import ./plan { Plan }
 
 type PixelSide = Int where 1 <= it <= 10
@@ -96,7 +97,9 @@ pub data Spiral {
   strength: Percent,
 }
 
-pub fn Spiral.plan(self) -> Plan {
+pub fn Spiral.plan(self) -> Plan { plan.parse(@text()) }
+
+pub fn Spiral.text(self) -> Text {
   cell = @cell * @pixel
   height = cell - cell * @cut_top / 200
   center = "{cell} {cell / 2}"
@@ -113,5 +116,20 @@ pub fn Spiral.plan(self) -> Plan {
     lines.push("door left {cell * left * 3 / 400} width {cell / 4} height {height * 2 / 3}")
   }
 
-  plan.parse(lines.join("\n"))
+  lines.join("\n")
+}
+
+type Overlap = Int where 20 <= it <= 90
+type Beyond = Int where 0 <= it <= 250
+
+// The width and the height are what a sheet has beyond the least that suits its overlap.
+pub data SamplePaper { overlap: Overlap, width: Beyond, height: Beyond }
+
+pub fn SamplePaper.line(self, pixel: Int) -> PaperLine {
+  least = @overlap / 10 * 20
+  PaperLine {
+    width: (least + @width) * pixel / 10,
+    height: (least + @height) * pixel / 10,
+    overlap: @overlap * pixel / 10,
+  }
 }

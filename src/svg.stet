@@ -4,6 +4,7 @@ import codec
 import markup
 import ./board { Paint }
 import ./panels { Panel }
+import ./paper { Paper }
 import ./picture { Picture }
 import ./plan { Palette, Plan }
 
@@ -16,11 +17,21 @@ pub fn design(plan: Plan, picture: Picture) -> Text {
 // The design, with each panel outlined and named.
 pub fn key(plan: Plan, picture: Picture) -> Text {
   tiling = plan.tiling()
-  shortest_side =
-    min(min(tiling.panel_width, tiling.panel_height), min(tiling.width, tiling.height))
+  key_to(plan, picture, tiling.panels(), min(tiling.panel_width, tiling.panel_height))
+}
+
+// The design, with these sheets outlined and named. Upper ones come first, so that their edges
+// don't strike out the names below them.
+pub fn pattern_key(plan: Plan, picture: Picture, paper: Paper, sheets: [Panel]) -> Text {
+  key_to(plan, picture, sheets.sorted_by(each => -each.row), min(paper.width, paper.height))
+}
+
+// `whole_side` is the shorter side of a panel that the wall's edge doesn't cut.
+fn key_to(plan: Plan, picture: Picture, panels: [Panel], whole_side: Int) -> Text {
+  shortest_side = min(whole_side, min(plan.columns(), plan.rows()))
   font = F64(shortest_side) / 8.0
   var outlines = List<Html>()
-  for panel in tiling.panels() {
+  for panel in panels {
     area = panel.area
 
     // A panel clips its name, and those at the top and the right may be narrow.

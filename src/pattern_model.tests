@@ -1,0 +1,67 @@
+// A plain model of the patterns, which looks at every pixel.
+import ./board { Paint }
+import ./helpers { next_column }
+import ./plan { Plan }
+import ./wall_model { Wall }
+
+// The lengths on a plan's paper line, in millimeters.
+pub data PaperLine { width: Int, height: Int, overlap: Int }
+
+pub fn PaperLine.text(self) -> Text { "paper {@width} {@height} overlap {@overlap}" }
+
+// Its edges are in pixels.
+pub data Sheet { name: Text, column: Int, row: Int, left: Int, right: Int, bottom: Int, top: Int }
+
+// `paints` is the design, and `sheets` has all of them, saved or not.
+pub data Papered { wall: Wall, paints: List<List<Paint>>, sheets: List<Sheet> }
+
+pub fn Papered.of(eased: Plan, paper: PaperLine) -> Papered {
+  wall = Wall.of(eased)
+  paints = wall.paints()
+  (width, height) = (paper.width / eased.pixel, paper.height / eased.pixel)
+  overlap = paper.overlap / eased.pixel
+  var sheets = List<Sheet>()
+  for row in 0..paints.size {
+    bottom = row * (height - overlap)
+    top = min(bottom + height, paints.size)
+    var letters = "A"
+    for column in 0..paints[0].size {
+      left = column * (width - overlap)
+      right = min(left + width, paints[0].size)
+      sheets.push(Sheet { name: "{letters}{row + 1}", column, row, left, right, bottom, top })
+      if right == paints[0].size { break }
+      letters = next_column(letters)
+    }
+
+    if top == paints.size { break }
+  }
+
+  Papered { wall, paints, sheets }
+}
+
+pub fn Papered.saved(self) -> List<Sheet> {
+  plain = Wall.of(Plan { ..@wall.plan, warps: [] }).paints()
+  @sheets.filter(sheet => sheet.pixels().any(((x, y)) => @paints[y][x] != plain[y][x]))
+}
+
+pub fn Sheet.pixels(self) -> List<(Int, Int)> {
+  var pixels = List<(Int, Int)>()
+  for y in @bottom..@top {
+    for x in @left..@right { pixels.push((x, y)) }
+  }
+
+  pixels
+}
+
+pub fn Papered.check_key(self, key: Str) {
+  saved = @saved()
+  frames = key.split_text("<svg x=").list()
+  expect frames.size - 1 == saved.size
+  for sheet in saved {
+    place = "\"{sheet.left}\" y=\"{@paints.size - sheet.top}\""
+    size = "width=\"{sheet.right - sheet.left}\" height=\"{sheet.top - sheet.bottom}\""
+    expect frames.any(frame => {
+      frame.starts_with("{place} {size}>\n<rect ") and frame.contains(">{sheet.name}</text>")
+    })
+  }
+}
