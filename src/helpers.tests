@@ -20,6 +20,10 @@ pub fn attribute(element: Str, name: Str) -> Str {
   value.cut('"').0
 }
 
+pub fn number_in(element: Str, name: Str) -> F64 {
+  attribute(element, name).to_float() else panic("{element} has a bad {name}")
+}
+
 // Counts A to Z, then AA to ZZ, and so on.
 pub fn next_column(letters: Str) -> Text {
   last = letters.bytes.last() else return "A"

@@ -368,6 +368,138 @@ test "the saved mural is the plan with the printed changes, and has the printed 
   })
 }
 
+// Returns the text of every pattern in the folder, by its sheet's name.
+fn saved_patterns(folder: Str) -> Map<Text, Text> {
+  paths = scenarios.main_host().edit_disk(disk => disk.files.keys())
+  Map.of_pairs(paths.filter_map(path => {
+    name = try (try path.strip_prefix("{folder}/pattern-")).strip_suffix(".svg")
+    if name == "key" { none } else { ("{name}", try read_file(path)) }
+  }))
+}
+
+fn expect_report(text: Str, format: Format, pattern_count: Int, stdout: Str) {
+  with_plan(text, () => {
+    expect run_command("plan out --format {format.name}") == CommandResult { stdout }
+    expect saved_patterns("out").size == pattern_count
+    expect read_file("out/pattern-key.svg")?.count("</text>") == pattern_count
+  })
+}
+
+test "only the sheets that a warp changes get a pattern" with scenarios {
+  text = """
+    wall 1800 1000
+    paper 500 400 overlap 20
+    swell at 600 400 radius 280 strength 60
+    """
+  expect_report(text, :svg, 4, """
+    Wall: 1800 x 1000 mm, in 900 x 500 pixels
+    Cells: 45, from 162 to 226 mm wide, of which edges cut 0
+    Panels: 2, from A1 at the bottom left to B1, at zoom 2
+    Patterns: 4 of 12 sheets, on 0.800 m2 of paper
+
+    No warp was weakened.
+
+    Areas:
+      #14213d      0.920 m2 (230,000 pixels)
+      #f4ecd8      0.880 m2 (220,000 pixels)
+      openings     0.000 m2 (0 pixels)
+
+    """)
+}
+
+test "a plain board needs no paper" with scenarios {
+  text = """
+    wall 980 782
+    paper 500 400 overlap 20
+    """
+  expect_report(text, :svg, 0, """
+    Wall: 980 x 782 mm, in 490 x 391 pixels
+    Cells: 20, from 198 to 198 mm wide, of which edges cut 8
+    Panels: 1, from A1 at the bottom left to A1, at zoom 2
+    Patterns: 0 of 6 sheets, on 0.000 m2 of paper
+
+    No warp was weakened.
+
+    Areas:
+      #14213d      0.385 m2 (96,200 pixels)
+      #f4ecd8      0.382 m2 (95,390 pixels)
+      openings     0.000 m2 (0 pixels)
+
+    """)
+}
+
+test "paper is rounded down to pixels, and patterns are SVG in any format" with scenarios {
+  text = """
+    wall 1000 800
+    paper 404 304 overlap 154
+    pixel 5
+    zoom 3
+    door left 0 width 200 height 400
+    twist at 800 600 radius 180 degrees 60
+    """
+  expect_report(text, :ppm, 10, """
+    Wall: 1000 x 800 mm, in 200 x 160 pixels
+    Cells: 18, from 155 to 195 mm wide, of which edges cut 0
+    Panels: 1, from A1 at the bottom left to A1, at zoom 3
+    Patterns: 10 of 20 sheets, on 0.955 m2 of paper
+
+    No warp was weakened.
+
+    Areas:
+      #14213d      0.360 m2 (14,400 pixels)
+      #f4ecd8      0.360 m2 (14,400 pixels)
+      openings     0.080 m2 (3,200 pixels)
+
+    """)
+}
+
+test "one sheet may be larger than the wall" with scenarios {
+  text = """
+    wall 600 400
+    paper 900 1200 overlap 4
+    twist at 300 200 radius 95 degrees 1500
+    """
+  expect_report(text, :svg, 1, """
+    Wall: 600 x 400 mm, in 300 x 200 pixels
+    Cells: 6, from 130 to 198 mm wide, of which edges cut 0
+    Panels: 1, from A1 at the bottom left to A1, at zoom 2
+    Patterns: 1 of 1 sheet, on 0.240 m2 of paper
+
+    Weakened 1 of 1 warp:
+      line 3: twist from 1500 degrees to 530 degrees
+        at 566 degrees it drew a cell out thinner than the brush, near 227 137
+
+    Areas:
+      #14213d      0.120 m2 (30,000 pixels)
+      #f4ecd8      0.120 m2 (30,000 pixels)
+      openings     0.000 m2 (0 pixels)
+
+    """)
+}
+
+test "a warp behind a window needs no paper" with scenarios {
+  text = """
+    wall 600 400
+    paper 300 300 overlap 30
+    window left 200 sill 100 width 200 height 200
+    twist at 300 200 radius 95 degrees 1500
+    """
+  expect_report(text, :svg, 0, """
+    Wall: 600 x 400 mm, in 300 x 200 pixels
+    Cells: 6, from 122 to 198 mm wide, of which edges cut 2
+    Panels: 1, from A1 at the bottom left to A1, at zoom 2
+    Patterns: 0 of 6 sheets, on 0.000 m2 of paper
+
+    No warp was weakened.
+
+    Areas:
+      #14213d      0.100 m2 (25,000 pixels)
+      #f4ecd8      0.100 m2 (25,000 pixels)
+      openings     0.040 m2 (10,000 pixels)
+
+    """)
+}
+
 // Runs a plan with this paper, and compares what's saved with the model.
 fn check_patterns(text: Str, paper: PaperLine, format: Format) {
   model = Papered.of(easing.ease(plan.parse(text)).plan, paper)
@@ -378,6 +510,8 @@ fn check_patterns(text: Str, paper: PaperLine, format: Format) {
     expect read_picture("design", format) == design
     expect read_svg("out/pattern-key.svg") == design
     model.check_key(read_file("out/pattern-key.svg") else panic("there's no key"))
+    expect result.stdout.lines()[3] == model.report_line()
+    model.check_patterns(saved_patterns("out"))
   })
 }
 

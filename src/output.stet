@@ -2,6 +2,7 @@
 import io
 import ./panels { Panel }
 import ./paper { least_overlap }
+import ./pattern_svg
 import ./patterns { Pattern }
 import ./picture { Picture }
 import ./plan { Plan, max_length }
@@ -107,4 +108,10 @@ fn save_patterns(folder: Path, plan: Plan, design: Picture, patterns: [Pattern])
     sheets = patterns.map(pattern => pattern.sheet)
     io.save("{folder}/pattern-key.svg", svg.pattern_key(plan, design, paper, sheets))
   }
+
+  for pattern in patterns { save_pattern(folder, plan, pattern) }
+}
+
+fn save_pattern(folder: Path, plan: Plan, pattern: Pattern) {
+  io.save("{folder}/pattern-{pattern.sheet.name()}.svg", pattern_svg.draw(pattern, plan.pixel))
 }

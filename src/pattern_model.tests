@@ -1,6 +1,6 @@
 // A plain model of the patterns, which looks at every pixel.
 import ./board { Paint }
-import ./helpers { next_column }
+import ./helpers { attribute, next_column }
 import ./plan { Plan }
 import ./wall_model { Wall }
 
@@ -64,4 +64,37 @@ pub fn Papered.check_key(self, key: Str) {
       frame.starts_with("{place} {size}>\n<rect ") and frame.contains(">{sheet.name}</text>")
     })
   }
+}
+
+pub fn Papered.report_line(self) -> Text {
+  saved = @saved()
+  side = @wall.plan.pixel
+  digits = ((saved.sum(sheet => sheet.pixels().size) * side * side + 500) / 1000).zero_pad(4)
+  area = "{digits.first_bytes(digits.size - 3)}.{digits.last_bytes(3)}"
+  ending = if @sheets.size == 1 { "" } else { "s" }
+  "Patterns: {saved.size} of {@sheets.size} sheet{ending}, on {area} m2 of paper"
+}
+
+// `files` has the text of each saved pattern, by its sheet's name.
+pub fn Papered.check_patterns(self, files: Map<Text, Text>) {
+  saved = @saved()
+  expect Set.of(files.keys()) == Set.of(saved.map(sheet => sheet.name))
+  for sheet in saved { @check_frame(sheet, files[sheet.name]) }
+}
+
+fn Papered.check_frame(self, sheet: Sheet, file: Str) {
+  side = @wall.plan.pixel
+  (width, height) = ((sheet.right - sheet.left) * side, (sheet.top - sheet.bottom) * side)
+  expect attribute(file, "width") == "{width}mm" and attribute(file, "height") == "{height}mm"
+  expect attribute(file, "viewBox") == "0 0 {width} {height}"
+  across = "{sheet.left * side} to {sheet.right * side} mm from the left"
+  guides = group(file, "guides")
+  expect guides.contains(">{sheet.name}<")
+  expect guides.contains(">{across}, {sheet.bottom * side} to {sheet.top * side} mm up<")
+}
+
+// Returns a group's other attributes, and its contents.
+fn group(file: Str, id: Str) -> Text {
+  (_, some(rest)) = file.cut_text("<g id=\"{id}\"") else panic("there are no {id}")
+  rest.cut_text("</g>").0
 }

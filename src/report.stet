@@ -2,6 +2,7 @@
 import codec
 import ./board { Paint }
 import ./easing { Eased, Outcome }
+import ./patterns { Pattern }
 import ./picture { Picture }
 import ./plan { Plan }
 import ./survey { Measured }
@@ -35,7 +36,7 @@ pub spec fn counts_panels(text: [u8], plan: Plan) -> Bool {
   text.contains("Panels: {plan.tiling().panels().size},")
 }
 
-pub fn describe(outcome: Outcome, design: Picture) -> Text {
+pub fn describe(outcome: Outcome, design: Picture, patterns: [Pattern]) -> Text {
   claim lists_changes(result, outcome.warps)
   claim counts_panels(result, outcome.plan)
 
@@ -44,7 +45,7 @@ pub fn describe(outcome: Outcome, design: Picture) -> Text {
     Wall: {plan.width} x {plan.height} mm, in {design.width} x {design.height()} pixels
     {cell_summary(outcome.cells)}
     {panel_summary(plan)}
-
+    {pattern_summary(plan, patterns)}
     {changes(outcome.warps)}
     {areas(plan, design)}
     """
@@ -102,6 +103,16 @@ fn panel_summary(plan: Plan) -> Text {
   panels = plan.tiling().panels()
   last = panels.last() else panic("a wall has a pixel")
   "Panels: {panels.size}, from A1 at the bottom left to {last.name()}, at zoom {plan.zoom}"
+}
+
+// Returns a whole line, or nothing if there's no paper.
+fn pattern_summary(plan: Plan, patterns: [Pattern]) -> Text {
+  if plan.paper is none { return "" }
+  total = plan.sheets().size
+  noun = if total == 1 { "sheet" } else { "sheets" }
+  pixels = patterns.sum(each => each.sheet.area.width() * each.sheet.area.height())
+  area = square_meters(pixels * plan.pixel * plan.pixel)
+  "Patterns: {patterns.size} of {total} {noun}, on {area} m2 of paper\n"
 }
 
 fn areas(plan: Plan, design: Picture) -> Text {

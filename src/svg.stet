@@ -8,7 +8,7 @@ import ./paper { Paper }
 import ./picture { Picture }
 import ./plan { Palette, Plan }
 
-const guide_color = "#e6007e"
+pub const guide_color = "#e6007e"
 
 pub fn design(plan: Plan, picture: Picture) -> Text {
   document(picture.width, picture.height(), 1, paintwork(picture, plan.palette))
@@ -59,19 +59,22 @@ pub fn sheet(plan: Plan, panel: Panel, picture: Picture) -> Text {
   longest_side = max(min(tiling.panel_width, tiling.width), min(tiling.panel_height, tiling.height))
   font = longest_side.ceil_div(50)
   margin = 5 * font
-  area = panel.area
-  across = "{area.left * plan.pixel} to {area.right * plan.pixel} mm from the left"
-  up = "{area.bottom * plan.pixel} to {area.top * plan.pixel} mm up"
 
   // A narrow panel's sheet still needs room for its title.
   width = max(picture.width, 45 * font) + 2 * margin
   document(width, picture.height() + 2 * margin, plan.zoom, """
     <rect width="100%" height="100%" fill="white"/>
     <g transform="translate({margin} {margin})" font-size="{font}">
-    <text y="{-3 * font / 2}"><tspan font-size="{2 * font}" font-weight="bold">{panel.name()} </tspan>{across}, {up}</text>
+    <text y="{-3 * font / 2}"><tspan font-size="{2 * font}" font-weight="bold">{panel.name()} </tspan>{place_on_wall(panel, plan.pixel)}</text>
     {paintwork(picture, plan.palette)}
     {guides(panel, plan.pixel, longest_side)}</g>
     """)
+}
+
+pub fn place_on_wall(panel: Panel, pixel: Int) -> Text {
+  area = panel.area
+  across = "{area.left * pixel} to {area.right * pixel} mm from the left"
+  "{across}, {area.bottom * pixel} to {area.top * pixel} mm up"
 }
 
 // Returns a round number of millimeters that divides this length into ten parts or fewer.

@@ -1,4 +1,4 @@
-import ./helpers { attribute, sketch }
+import ./helpers { number_in, sketch }
 import ./plan
 
 expect strips(sketch(["##.#", ".o#."]), :first, 99) == ["M0 0h2v1H0zM3 0h1v1H3zM2 1h1v1H2z"]
@@ -27,10 +27,6 @@ test "the key names every panel" {
   text = key(asked, sketch(["####", "####"]))
   expect ["A1", "B1", "A2", "B2"].all(name => text.count(">{name}</text>") == 1)
   expect text.contains(`<svg x="2" y="1" width="2" height="1">`)
-}
-
-fn number_in(element: Str, name: Str) -> F64 {
-  attribute(element, name).to_float() else panic("{element} has a bad {name}")
 }
 
 // Returns the names in the key that lie inside their panels, which clip whatever sticks out. The

@@ -1,0 +1,50 @@
+// Draws a pattern as SVG, at full size. One unit is one millimeter.
+import markup
+import ./panels { Panel }
+import ./patterns { Pattern }
+import ./svg { guide_color }
+
+// Each pen of a plotter has a group of its own.
+pub fn draw(pattern: Pattern, pixel: Int) -> Text {
+  page = Page { sheet: pattern.sheet, pixel }
+  (width, height) = (page.width(), page.height())
+  image: Html = """
+    <svg xmlns="http://www.w3.org/2000/svg" width="{width}mm" height="{height}mm" viewBox="0 0 {width} {height}" font-family="sans-serif">
+    <g id="guides" fill="{guide_color}">
+    {page.title()}
+    </g>
+    </svg>
+
+    """
+  image.xml()
+}
+
+type Page { sheet: Panel, pixel: Int }
+
+fn Page.width(self) -> Int { @sheet.area.width() * @pixel }
+fn Page.height(self) -> Int { @sheet.area.height() * @pixel }
+
+const largest_font = 8.0
+
+// The name and the place are fitted separately, so that a narrow sheet's name can still be read. A
+// bold capital is at most 1.1 times as wide as its font's size, and the place averages under 0.7.
+fn Page.title(self) -> Html {
+  name = @sheet.name()
+  place = svg.place_on_wall(@sheet, @pixel)
+  (width, height) = (F64(@width()), F64(@height()))
+  margin = min(width, height) / 10.0
+  room = width - 2.0 * margin
+  font = min(largest_font, height / 10.0)
+  name_font = min(2.0 * font, room / (1.1 * F64(name.size)))
+  place_font = min(font, room / (0.7 * F64(place.size)))
+  baseline = margin + name_font
+  """
+    <text x="{mm(margin)}" y="{mm(baseline)}" font-size="{name_font}" font-weight="bold">{name}</text>
+    <text x="{mm(margin)}" y="{mm(baseline + 1.5 * place_font)}" font-size="{place_font}">{place}</text>
+    """
+}
+
+// A hundredth of a millimeter is finer than a pen can draw.
+fn mm(length: F64) -> Text { length.to_fixed(2).without_trailing_zeros() }
+
+expect [0.0, 100.0, 12.5, 0.126].map(length => mm(length)) == ["0", "100", "12.5", "0.13"]

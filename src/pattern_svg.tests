@@ -1,0 +1,22 @@
+import ./helpers { number_in }
+import ./rect { Rect }
+
+type Side = Int where 1 <= it <= 700
+type Index = Int where 0 <= it <= 800
+type PixelSide = Int where 1 <= it <= 50
+
+test "the title fits on any sheet" (size: [Side; 2], column: Index, row: Index, pixel: PixelSide) {
+  (left, bottom) = (column * size[0], row * size[1])
+  area = Rect { left, right: left + size[0], bottom, top: bottom + size[1] }
+  title = Page { sheet: Panel { column, row, area }, pixel }.title().xml()
+  var taken = 0.0
+  for index, line in title.lines() {
+    words = line.split_in(ascii_set("<>")).list()[2]
+    (x, y, font) = (number_in(line, "x"), number_in(line, "y"), number_in(line, "font-size"))
+    expect 0.0 < x < x + [1.1, 0.7][index] * font * F64(words.size) < F64(size[0] * pixel)
+    expect taken < y - font and y + 0.3 * font < F64(size[1] * pixel)
+    taken = y
+  }
+
+  expect taken > 0.0
+}
