@@ -1,5 +1,5 @@
 // A plain model of the patterns, which looks at every pixel.
-import ./board { Paint }
+import ./board { Paint, Point }
 import ./helpers { attribute, next_column }
 import ./plan { Plan }
 import ./wall_model { Wall }
@@ -79,7 +79,11 @@ pub fn Papered.report_line(self) -> Text {
 pub fn Papered.check_patterns(self, files: Map<Text, Text>) {
   saved = @saved()
   expect Set.of(files.keys()) == Set.of(saved.map(sheet => sheet.name))
-  for sheet in saved { @check_frame(sheet, files[sheet.name]) }
+  for sheet in saved {
+    file = files[sheet.name]
+    @check_frame(sheet, file)
+    @check_crosses(sheet, files)
+  }
 }
 
 fn Papered.check_frame(self, sheet: Sheet, file: Str) {
@@ -97,4 +101,60 @@ fn Papered.check_frame(self, sheet: Sheet, file: Str) {
 fn group(file: Str, id: Str) -> Text {
   (_, some(rest)) = file.cut_text("<g id=\"{id}\"") else panic("there are no {id}")
   rest.cut_text("</g>").0
+}
+
+// Returns the lines in a group, measured in pixels from the wall's bottom left.
+fn Papered.lines_in(self, sheet: Sheet, file: Str, id: Str) -> List<List<Point>> {
+  var lines = List<List<Point>>()
+  content = group(file, id)
+  for element in content.split('<').filter(each => each.starts_with("path ")) {
+    for line in attribute(element, "d").trim_prefix("M").split('M') {
+      lines.push(line.split('L').map(pair => {
+        [some(x), some(y)] = pair.words().map(word => word.to_float()) else panic("bad {pair}")
+        @on_wall(sheet, x, y)
+      }))
+    }
+  }
+
+  lines
+}
+
+fn Papered.on_wall(self, sheet: Sheet, x: F64, y: F64) -> Point {
+  side = F64(@wall.plan.pixel)
+  point = Point { x: F64(sheet.left) + x / side, y: F64(sheet.top) - y / side }
+  expect sheet.depth_of(point) >= 0.0
+  point
+}
+
+// Returns how far the point is inside the sheet's edge.
+fn Sheet.depth_of(self, point: Point) -> F64 {
+  across = min(point.x - F64(@left), F64(@right) - point.x)
+  min(across, min(point.y - F64(@bottom), F64(@top) - point.y))
+}
+
+// Places are saved to a hundredth of a millimeter, so one may differ this much between two files.
+const rounding = 0.02
+
+fn Papered.crosses_on(self, sheet: Sheet, file: Str) -> List<Point> {
+  @lines_in(sheet, file, "guides").chunks(2).map(bars => {
+    [[left, right], [bottom, top]] = bars else panic("a cross has two bars")
+    expect left.x < bottom.x < right.x and bottom.y < left.y < top.y
+    Point { x: bottom.x, y: left.y }
+  })
+}
+
+fn Papered.check_crosses(self, sheet: Sheet, files: Map<Text, Text>) {
+  crosses = @crosses_on(sheet, files[sheet.name])
+  neighbors = @sheets.filter(
+    other => (other.column - sheet.column).abs() + (other.row - sheet.row).abs() == 1
+  )
+  expect crosses.all(cross => neighbors.any(other => other.depth_of(cross) > 0.0))
+  for other in neighbors {
+    shared = crosses.filter(cross => other.depth_of(cross) > 0.0)
+    strip = if other.row == sheet.row { sheet.top - sheet.bottom } else { sheet.right - sheet.left }
+    expect shared.size == 2 and (shared[0] - shared[1]).length() > F64(strip) / 2.0 - rounding
+    file = files.get(other.name) else continue
+    theirs = @crosses_on(other, file)
+    expect shared.all(cross => theirs.any(each => (each - cross).length() < rounding))
+  }
 }

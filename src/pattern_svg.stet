@@ -1,8 +1,12 @@
 // Draws a pattern as SVG, at full size. One unit is one millimeter.
 import markup
+import ./board { Point }
+import ./crosses { Cross }
 import ./panels { Panel }
 import ./patterns { Pattern }
 import ./svg { guide_color }
+
+const line_width = 0.4
 
 // Each pen of a plotter has a group of its own.
 pub fn draw(pattern: Pattern, pixel: Int) -> Text {
@@ -12,7 +16,7 @@ pub fn draw(pattern: Pattern, pixel: Int) -> Text {
     <svg xmlns="http://www.w3.org/2000/svg" width="{width}mm" height="{height}mm" viewBox="0 0 {width} {height}" font-family="sans-serif">
     <g id="guides" fill="{guide_color}">
     {page.title()}
-    </g>
+    {pattern.crosses.map(each => page.cross(each))}</g>
     </svg>
 
     """
@@ -23,6 +27,23 @@ type Page { sheet: Panel, pixel: Int }
 
 fn Page.width(self) -> Int { @sheet.area.width() * @pixel }
 fn Page.height(self) -> Int { @sheet.area.height() * @pixel }
+
+// The page is measured down from its top left corner, and the wall up from the floor.
+fn Page.x(self, point: Point) -> Text { mm(point.x - F64(@sheet.area.left * @pixel)) }
+fn Page.y(self, point: Point) -> Text { mm(F64(@sheet.area.top * @pixel) - point.y) }
+
+fn Page.path_through(self, points: [Point]) -> Text {
+  "M{points.map(point => "{@x(point)} {@y(point)}").join("L")}"
+}
+
+fn Page.cross(self, cross: Cross) -> Html {
+  arms = [Point { x: cross.arm, y: 0.0 }, Point { x: 0.0, y: cross.arm }]
+  path = arms.map(arm => @path_through([cross.center - arm, cross.center + arm])).join("")
+  """
+    <path fill="none" stroke="{guide_color}" stroke-width="{line_width}" d="{path}"/>
+
+    """
+}
 
 const largest_font = 8.0
 
