@@ -12,8 +12,13 @@ pub fn PaperLine.text(self) -> Text { "paper {@width} {@height} overlap {@overla
 // Its edges are in pixels.
 pub data Sheet { name: Text, column: Int, row: Int, left: Int, right: Int, bottom: Int, top: Int }
 
-// `paints` is the design, and `sheets` has all of them, saved or not.
-pub data Papered { wall: Wall, paints: List<List<Paint>>, sheets: List<Sheet> }
+// `paints` is the design, and `plain` is the same with no warps. The sheets needn't be saved.
+pub data Papered {
+  wall: Wall,
+  paints: List<List<Paint>>,
+  plain: List<List<Paint>>,
+  sheets: List<Sheet>,
+}
 
 pub fn Papered.of(eased: Plan, paper: PaperLine) -> Papered {
   wall = Wall.of(eased)
@@ -36,12 +41,11 @@ pub fn Papered.of(eased: Plan, paper: PaperLine) -> Papered {
     if top == paints.size { break }
   }
 
-  Papered { wall, paints, sheets }
+  Papered { wall, paints, plain: Wall.of(Plan { ..eased, warps: [] }).paints(), sheets }
 }
 
 pub fn Papered.saved(self) -> List<Sheet> {
-  plain = Wall.of(Plan { ..@wall.plan, warps: [] }).paints()
-  @sheets.filter(sheet => sheet.pixels().any(((x, y)) => @paints[y][x] != plain[y][x]))
+  @sheets.filter(sheet => sheet.pixels().any(((x, y)) => @paints[y][x] != @plain[y][x]))
 }
 
 pub fn Sheet.pixels(self) -> List<(Int, Int)> {
@@ -79,11 +83,27 @@ pub fn Papered.report_line(self) -> Text {
 pub fn Papered.check_patterns(self, files: Map<Text, Text>) {
   saved = @saved()
   expect Set.of(files.keys()) == Set.of(saved.map(sheet => sheet.name))
+  meetings = sides_between(@paints, :first, :second)
+  frames = sides_between(@paints, :first, :bare) + sides_between(@paints, :second, :bare)
   for sheet in saved {
     file = files[sheet.name]
     @check_frame(sheet, file)
     @check_crosses(sheet, files)
+    check_lines(sheet, @lines_in(sheet, file, "outlines"), meetings, 1.0)
+    check_lines(sheet, @lines_in(sheet, file, "openings"), frames, rounding)
   }
+
+  outlines = saved.map(sheet => @lines_in(sheet, files[sheet.name], "outlines"))
+  check_overlaps(saved, outlines)
+
+  // Tracing the patterns and snapping the rest gives every line of the design, and no other.
+  snapped = sides_between(@plain, :first, :second).filter(side => {
+    not saved.any(sheet => sheet.depth_of(middle_of(side)) > 0.0)
+  })
+
+  marked = outlines.flat_map(lines => lines) + snapped
+  expect_near(points_along(marked), meetings, 1.0)
+  expect_near(points_along(meetings), marked, 1.0)
 }
 
 fn Papered.check_frame(self, sheet: Sheet, file: Str) {
@@ -103,9 +123,11 @@ fn group(file: Str, id: Str) -> Text {
   rest.cut_text("</g>").0
 }
 
-// Returns the lines in a group, measured in pixels from the wall's bottom left.
-fn Papered.lines_in(self, sheet: Sheet, file: Str, id: Str) -> List<List<Point>> {
-  var lines = List<List<Point>>()
+// Its points are measured in pixels, from the wall's bottom left.
+type Line = List<Point>
+
+fn Papered.lines_in(self, sheet: Sheet, file: Str, id: Str) -> List<Line> {
+  var lines = List<Line>()
   content = group(file, id)
   for element in content.split('<').filter(each => each.starts_with("path ")) {
     for line in attribute(element, "d").trim_prefix("M").split('M') {
@@ -157,4 +179,74 @@ fn Papered.check_crosses(self, sheet: Sheet, files: Map<Text, Text>) {
     theirs = @crosses_on(other, file)
     expect shared.all(cross => theirs.any(each => (each - cross).length() < rounding))
   }
+}
+
+// Returns each side that has a pixel of each of these paints next to it.
+fn sides_between(paints: [List<Paint>], a: Paint, b: Paint) -> List<Line> {
+  var sides = List<Line>()
+  for y, row in paints {
+    for x, paint in row {
+      if paint != a and paint != b { continue }
+      other = if paint == a { b } else { a }
+      corner = Point { x: F64(x), y: F64(y) }
+      if x > 0 and row[x - 1] == other { sides.push([corner, Point { ..corner, y: F64(y + 1) }]) }
+      if y > 0 and paints[y - 1][x] == other {
+        sides.push([corner, Point { ..corner, x: F64(x + 1) }])
+      }
+    }
+  }
+
+  sides
+}
+
+fn middle_of(side: Line) -> Point { side[0].mix(side[1], 0.5) }
+
+// A side that's right on the sheet's edge may have its line just off the sheet.
+fn check_lines(sheet: Sheet, lines: [Line], sides: [Line], limit: F64) {
+  nearby = sides.filter(side => sheet.depth_of(middle_of(side)) > -2.0)
+  expect_near(points_along(lines), nearby, limit)
+  inside = nearby.filter(side => sheet.depth_of(middle_of(side)) > 0.0)
+  expect_near(points_along(inside), lines, limit)
+}
+
+fn check_overlaps(sheets: [Sheet], outlines: [List<Line>]) {
+  for index, lines in outlines {
+    points = points_along(lines)
+    for other, sheet in sheets {
+      if other == index { continue }
+      shared = points.filter(point => sheet.depth_of(point) > rounding)
+      expect_near(shared, outlines[other], rounding)
+    }
+  }
+}
+
+// Returns points that are at most a quarter of a pixel apart.
+fn points_along(lines: [Line]) -> List<Point> {
+  var points = List<Point>()
+  for line in lines {
+    for at in 1..line.size {
+      steps = 1 + (4.0 * (line[at] - line[at - 1]).length()).to_int_clamped()
+      for step in 0..=steps {
+        points.push(line[at - 1].mix(line[at], F64(step) / F64(steps)))
+      }
+    }
+  }
+
+  points
+}
+
+fn expect_near(points: [Point], lines: [Line], limit: F64) {
+  expect points.first_where(point => not lines.any(line => is_near(point, line, limit))) is none
+}
+
+fn is_near(point: Point, line: Line, limit: F64) -> Bool {
+  for at in 1..line.size {
+    (a, b) = (line[at - 1], line[at])
+    if point.y < min(a.y, b.y) - limit or point.y > max(a.y, b.y) + limit { continue }
+    if (point - a).length() <= limit or (point - b).length() <= limit { return true }
+    is_beside = (point - a).dot(b - a) > 0.0 and (point - b).dot(a - b) > 0.0
+    if is_beside and (point - a).cross(b - a).abs() <= limit * (b - a).length() { return true }
+  }
+
+  false
 }

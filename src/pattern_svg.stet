@@ -4,6 +4,7 @@ import ./board { Point }
 import ./crosses { Cross }
 import ./panels { Panel }
 import ./patterns { Pattern }
+import ./strokes { Stroke }
 import ./svg { guide_color }
 
 const line_width = 0.4
@@ -14,6 +15,10 @@ pub fn draw(pattern: Pattern, pixel: Int) -> Text {
   (width, height) = (page.width(), page.height())
   image: Html = """
     <svg xmlns="http://www.w3.org/2000/svg" width="{width}mm" height="{height}mm" viewBox="0 0 {width} {height}" font-family="sans-serif">
+    <g id="outlines" fill="none" stroke="black" stroke-width="{line_width}" stroke-linejoin="round">
+    {page.paths(pattern.outlines)}</g>
+    <g id="openings" fill="none" stroke="black" stroke-width="{line_width}" stroke-dasharray="6 3">
+    {page.paths(pattern.openings)}</g>
     <g id="guides" fill="{guide_color}">
     {page.title()}
     {pattern.crosses.map(each => page.cross(each))}</g>
@@ -34,6 +39,13 @@ fn Page.y(self, point: Point) -> Text { mm(F64(@sheet.area.top * @pixel) - point
 
 fn Page.path_through(self, points: [Point]) -> Text {
   "M{points.map(point => "{@x(point)} {@y(point)}").join("L")}"
+}
+
+fn Page.paths(self, strokes: [Stroke]) -> List<Html> {
+  strokes.map(stroke => """
+    <path d="{@path_through(stroke)}"/>
+
+    """)
 }
 
 fn Page.cross(self, cross: Cross) -> Html {

@@ -2,19 +2,45 @@
 import parallel
 import ./board { Paint }
 import ./crosses { Cross }
+import ./outlines
 import ./panels { Panel }
 import ./picture { Picture }
 import ./plan { Plan }
 import ./rect { Rect }
+import ./strokes { Stroke }
 
 // What's drawn on one sheet of paper.
-pub data Pattern { sheet: Panel, crosses: List<Cross> }
+pub data Pattern {
+  sheet: Panel,
+  outlines: List<Stroke>,
+  openings: List<Stroke>,
+  crosses: List<Cross>,
+}
 
 // Returns a pattern for each sheet that needs one. The rest can be snapped with a chalk line.
 pub fn draw(plan: Plan, design: Picture) -> List<Pattern> {
   paper = plan.paper else return []
   sheets = parallel.filter(plan.sheets(), sheet => is_warped(plan, design, sheet.area))
-  sheets.map(sheet => Pattern { sheet, crosses: crosses.on_sheet(plan, paper.overlap, sheet.area) })
+  lines = parts_on(sheets, outlines.of_cells(plan, design), plan.pixel)
+  dashes = parts_on(sheets, outlines.of_openings(plan, design), plan.pixel)
+  parallel.filled_by(sheets.size, index => Pattern {
+    sheet: sheets[index],
+    outlines: lines[index],
+    openings: dashes[index],
+    crosses: crosses.on_sheet(plan, paper.overlap, sheets[index].area),
+  })
+}
+
+// Returns each sheet's part of the wall's strokes. A whole row is cut out first, to save time.
+fn parts_on(sheets: [Panel], whole: [Stroke], pixel: Int) -> List<List<Stroke>> {
+  sheets.chunks_by(sheet => sheet.row).flat_map(row => {
+    (bottom, top) = (row[0].area.bottom * pixel, row[0].area.top * pixel)
+    band = strokes.clipped(whole, F64(bottom), F64(top), point => point.y)
+    parallel.map(row, sheet => {
+      (left, right) = (sheet.area.left * pixel, sheet.area.right * pixel)
+      strokes.clipped(band, F64(left), F64(right), point => point.x)
+    })
+  })
 }
 
 // Returns true if some painted pixel in the area has another color than on the plain board.
