@@ -46,7 +46,7 @@ fn run(options: Options) {
 
   outcome = easing.ease(asked)
   design = picture.paint_wall(outcome.plan, outcome.traced)
-  drawn = patterns.draw(outcome.plan, design)
+  drawn = patterns.draw(outcome.plan, outcome.traced, design)
   summary = report.describe(outcome, design, drawn)
   output.save(folder, options.format, outcome.plan, design, drawn, summary)
   io.write_stdout(summary)

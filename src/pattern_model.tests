@@ -1,6 +1,6 @@
 // A plain model of the patterns, which looks at every pixel.
-import ./board { Paint, Point }
-import ./helpers { attribute, next_column }
+import ./board { Cell, Paint, Point }
+import ./helpers { attribute, next_column, number_in }
 import ./plan { Plan }
 import ./wall_model { Wall }
 
@@ -89,6 +89,7 @@ pub fn Papered.check_patterns(self, files: Map<Text, Text>) {
     file = files[sheet.name]
     @check_frame(sheet, file)
     @check_crosses(sheet, files)
+    @check_dots(sheet, file)
     check_lines(sheet, @lines_in(sheet, file, "outlines"), meetings, 1.0)
     check_lines(sheet, @lines_in(sheet, file, "openings"), frames, rounding)
   }
@@ -249,4 +250,38 @@ fn is_near(point: Point, line: Line, limit: F64) -> Bool {
   }
 
   false
+}
+
+fn Papered.check_dots(self, sheet: Sheet, file: Str) {
+  margin = @wall.margin
+  var parts = Map<Cell, List<(Int, Int)>>(), dotted = List<Cell>()
+  for (x, y) in sheet.pixels() {
+    parts.get_or_insert(@cell_at(x, y), []).push((x + margin, y + margin))
+  }
+
+  dots = group(file, "dots")
+  for dot in dots.split('<').filter(each => each.starts_with("circle ")) {
+    center = @on_wall(sheet, number_in(dot, "cx"), number_in(dot, "cy"))
+    radius = number_in(dot, "r") / F64(@wall.plan.pixel)
+    expect 0.0 < radius < sheet.depth_of(center)
+    cell = @cell_at(center.x.to_int_clamped(), center.y.to_int_clamped())
+    for (x, y) in sheet.pixels() {
+      nearest = Point {
+        x: center.x.clamp(F64(x), F64(x + 1)),
+        y: center.y.clamp(F64(y), F64(y + 1)),
+      }
+
+      if (nearest - center).length() > radius { continue }
+      expect @paints[y][x] == :first and @cell_at(x, y) == cell
+    }
+
+    dotted.push(cell)
+  }
+
+  parts.retain((cell, spots) => (cell.column + cell.row) % 2 == 0 and not @wall.is_scrap(spots))
+  expect dotted.size == parts.size and Set.of(dotted) == Set.of(parts.keys())
+}
+
+fn Papered.cell_at(self, x: Int, y: Int) -> Cell {
+  @wall.pixels[y + @wall.margin][x + @wall.margin].cell
 }

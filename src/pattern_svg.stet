@@ -2,6 +2,7 @@
 import markup
 import ./board { Point }
 import ./crosses { Cross }
+import ./dots { Dot }
 import ./panels { Panel }
 import ./patterns { Pattern }
 import ./strokes { Stroke }
@@ -19,6 +20,8 @@ pub fn draw(pattern: Pattern, pixel: Int) -> Text {
     {page.paths(pattern.outlines)}</g>
     <g id="openings" fill="none" stroke="black" stroke-width="{line_width}" stroke-dasharray="6 3">
     {page.paths(pattern.openings)}</g>
+    <g id="dots" fill="black">
+    {pattern.dots.map(each => page.dot(each))}</g>
     <g id="guides" fill="{guide_color}">
     {page.title()}
     {pattern.crosses.map(each => page.cross(each))}</g>
@@ -46,6 +49,17 @@ fn Page.paths(self, strokes: [Stroke]) -> List<Html> {
     <path d="{@path_through(stroke)}"/>
 
     """)
+}
+
+const dot_radius = 2
+
+// Only the pixels next to a dot's own are sure to be in its cell.
+fn Page.dot(self, dot: Dot) -> Html {
+  center = Point { x: F64(dot.x) + 0.5, y: F64(dot.y) + 0.5 }.scale(F64(@pixel))
+  """
+    <circle cx="{@x(center)}" cy="{@y(center)}" r="{min(dot_radius, @pixel)}"/>
+
+    """
 }
 
 fn Page.cross(self, cross: Cross) -> Html {

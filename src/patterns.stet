@@ -2,23 +2,26 @@
 import parallel
 import ./board { Paint }
 import ./crosses { Cross }
+import ./dots { Dot }
 import ./outlines
 import ./panels { Panel }
 import ./picture { Picture }
 import ./plan { Plan }
 import ./rect { Rect }
 import ./strokes { Stroke }
+import ./tracing { Tracing }
 
 // What's drawn on one sheet of paper.
 pub data Pattern {
   sheet: Panel,
   outlines: List<Stroke>,
   openings: List<Stroke>,
+  dots: List<Dot>,
   crosses: List<Cross>,
 }
 
 // Returns a pattern for each sheet that needs one. The rest can be snapped with a chalk line.
-pub fn draw(plan: Plan, design: Picture) -> List<Pattern> {
+pub fn draw(plan: Plan, traced: Tracing, design: Picture) -> List<Pattern> {
   paper = plan.paper else return []
   sheets = parallel.filter(plan.sheets(), sheet => is_warped(plan, design, sheet.area))
   lines = parts_on(sheets, outlines.of_cells(plan, design), plan.pixel)
@@ -27,6 +30,7 @@ pub fn draw(plan: Plan, design: Picture) -> List<Pattern> {
     sheet: sheets[index],
     outlines: lines[index],
     openings: dashes[index],
+    dots: dots.in_area(plan, traced, design, sheets[index].area),
     crosses: crosses.on_sheet(plan, paper.overlap, sheets[index].area),
   })
 }

@@ -30,6 +30,17 @@ pub fn Shape.width(self) -> Int {
   2 * fits + 1
 }
 
+// Returns the column and row of the middle one of the pixels where the widest brush fits.
+pub fn Shape.widest_spot(self) -> (Int, Int) {
+  radius = @width() / 2
+  var spots = List<(Int, Int)>()
+  for middle, row in @rows {
+    for span in @centers_in(middle, radius) { spots.push(((span.start + span.end) / 2, row.y)) }
+  }
+
+  spots[spots.size / 2]
+}
+
 // A disc has this many pixels on each side of its center pixel.
 pub fn Shape.fits_disc(self, radius: Int) -> Bool {
   for middle in radius..@rows.size - radius {

@@ -43,6 +43,14 @@ test "a slanted sliver is narrow, however large its area and its box" {
   expect shape_of(200, (x, y) => (x - y).abs() <= 4).width() == 7
 }
 
+test "the widest spot is in the middle of a bar, and in the corner of an L" {
+  expect shape_of(21, (x, _) => x < 5).widest_spot() == (2, 10)
+  expect shape_of(21, (_, y) => y < 5).widest_spot() == (10, 2)
+
+  // A brush of seven pixels also fits at (3, 3) and (4, 3).
+  expect shape_of(21, (x, y) => x < 6 or y < 6).widest_spot() == (3, 4)
+}
+
 type Coordinate = Int where 0 <= it < 13
 
 test "agrees with trying every brush everywhere" (holes: List<(Coordinate, Coordinate)>) {

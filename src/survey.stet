@@ -3,6 +3,7 @@
 import ./board { Cell, Point }
 import ./overhang
 import ./plan { Plan }
+import ./rect { Rect }
 import ./shape { Shape, Span }
 import ./tracing { Run, Tracing }
 import ./warps
@@ -77,6 +78,24 @@ fn shown_part(whole: Shape, paintable: [List<Span>], margin: Int) -> Shape {
   }
 
   shown
+}
+
+// Returns what shows of each cell in this area of the wall.
+pub fn shown_in(plan: Plan, traced: Tracing, area: Rect) -> Map<Cell, Shape> {
+  var parts = Map<Cell, Shape>()
+  for y in area.bottom..area.top {
+    paintable =
+      shape.overlap(paintable_spans(plan, y), [Span { start: area.left, end: area.right }])
+    runs = traced.rows[traced.margin + y]
+    for run in runs[runs.partition_point(each => each.end <= area.left)..] {
+      if run.start >= area.right { break }
+      for span in shape.overlap([Span { start: run.start, end: run.end }], paintable) {
+        parts.get_or_insert(run.cell, Shape {}).add(y, span)
+      }
+    }
+  }
+
+  parts
 }
 
 // `part` is what was traced of the cell. It may be only a tip, so if it's narrower than a plain

@@ -1,0 +1,29 @@
+// Places the dots that tell the muralist which cells to fill.
+import ./picture { Picture }
+import ./plan { Plan }
+import ./rect { Rect }
+import ./survey
+import ./tracing { Tracing }
+
+// It's centered on this pixel, and drawn within the eight around it.
+pub data Dot { x: Int, y: Int }
+
+// Returns a dot for each cell of the first color whose part in this area has room for the brush.
+pub fn in_area(plan: Plan, traced: Tracing, design: Picture, area: Rect) -> List<Dot> {
+  var dots = List<Dot>()
+  for cell, part in survey.shown_in(plan, traced, area) {
+    if cell.paint() != :first or not part.fits_disc(plan.brush_radius()) { continue }
+    (x, y) = part.widest_spot()
+    dot = Dot { x, y }
+    if not dot.is_on_first_color(design, area) { panic("a brush covers three pixels each way") }
+    dots.push(dot)
+  }
+
+  dots
+}
+
+fn Dot.is_on_first_color(self, design: Picture, area: Rect) -> Bool {
+  area.left < @x < area.right - 1
+    and area.bottom < @y < area.top - 1
+    and design.rows[@y - 1..@y + 2].all(row => row[@x - 1..@x + 2].all(paint => paint == :first))
+}
