@@ -17,11 +17,11 @@ pub fn draw(pattern: Pattern, pixel: Int) -> Text {
   image: Html = """
     <svg xmlns="http://www.w3.org/2000/svg" width="{width}mm" height="{height}mm" viewBox="0 0 {width} {height}" font-family="sans-serif">
     <g id="outlines" fill="none" stroke="black" stroke-width="{line_width}" stroke-linejoin="round">
-    {page.paths(pattern.outlines)}</g>
+    {svg.with_gaps(page.paths(pattern.outlines))}</g>
     <g id="openings" fill="none" stroke="black" stroke-width="{line_width}" stroke-dasharray="6 3">
-    {page.paths(pattern.openings)}</g>
+    {svg.with_gaps(page.paths(pattern.openings))}</g>
     <g id="dots" fill="black">
-    {pattern.dots.map(each => page.dot(each))}</g>
+    {svg.with_gaps(pattern.dots.map(each => page.dot(each)))}</g>
     <g id="guides" fill="{guide_color}">
     {page.title()}
     {pattern.crosses.map(each => page.cross(each))}</g>
@@ -44,11 +44,21 @@ fn Page.path_through(self, points: [Point]) -> Text {
   "M{points.map(point => "{@x(point)} {@y(point)}").join("L")}"
 }
 
-fn Page.paths(self, strokes: [Stroke]) -> List<Html> {
-  strokes.map(stroke => """
-    <path d="{@path_through(stroke)}"/>
+// Viewers limit an attribute's size, so a stroke with more segments goes on in another path.
+const most_segments = 100_000
 
-    """)
+fn Page.paths(self, strokes: [Stroke]) -> List<Html> {
+  var paths = List<Html>()
+  for stroke in strokes {
+    for start in 0..stroke.size - 1 by most_segments {
+      paths.push("""
+        <path d="{@path_through(stroke[start..].first_items(most_segments + 1))}"/>
+
+        """)
+    }
+  }
+
+  paths
 }
 
 const dot_radius = 2

@@ -20,3 +20,19 @@ test "the title fits on any sheet" (size: [Side; 2], column: Index, row: Index, 
 
   expect taken > 0.0
 }
+
+test "a pattern has no attribute or stretch of tags that's too long for libxml2" {
+  set_time_limit(120s)
+  area = Rect { left: 0, right: 1_000_000, bottom: 0, top: 1_000_000 }
+  pattern = Pattern {
+    sheet: Panel { column: 0, row: 0, area },
+    outlines: [List.filled_by(550_001, at => Point { x: 999_999.25 - F64(at), y: 0.25 })],
+    openings: [],
+    dots: List.filled(250_000, Dot { x: 999_990, y: 5 }),
+    crosses: [],
+  }
+
+  text = draw(pattern, 1)
+  expect text.count("L") == 550_000 and text.count("<circle") == 250_000
+  expect text.split_text(" ".repeat(8000)).all(part => part.size < 10_000_000)
+}

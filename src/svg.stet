@@ -130,6 +130,20 @@ fn paintwork(picture: Picture, palette: Palette) -> Html {
 const full_path_bytes = 3_000_000
 const gap_bytes = 8192
 
+// Joins the elements, and leaves such a gap whenever they've added up to a full path.
+pub fn with_gaps(elements: [Html]) -> Html {
+  var joined: Html = "", held = 0
+  for element in elements {
+    joined.add(element)
+    held += element.text().size
+    if held < full_path_bytes { continue }
+    joined.add("{" ".repeat(gap_bytes)}")
+    held = 0
+  }
+
+  joined
+}
+
 fn layer(picture: Picture, palette: Palette, paint: Paint) -> List<Html> {
   var paths = List<Html>()
   for path in strips(picture, paint, full_path_bytes) {
