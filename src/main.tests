@@ -524,6 +524,23 @@ test "so are a spiral's patterns" (twisted: Spiral, paper: SamplePaper) with sce
   check_patterns(twisted.text(), paper.line(twisted.pixel), :svg)
 }
 
+test "paper changes nothing but the patterns and their line in the report" with scenarios {
+  format = each("svg", "ppm")
+  text = small_mural("40 50", 1) + "\nswell at 20 20 radius 20 strength 150"
+  with_plan(text, () => {
+    write_file("papered", "{text}\npaper 30 20 overlap 4")
+    before = run_command("plan plain --format {format}").stdout
+    after = run_command("papered out --format {format}").stdout
+    expect before.contains("Weakened")
+    expect after.lines().filter(line => not line.starts_with("Patterns: ")) == before.lines()
+    for name in ["design.{format}", "panel-A1.{format}", "panel-B1.{format}", "key.svg"] {
+      expect read_file_bytes("plain/{name}") is some(file) and read_file_bytes("out/{name}") == file
+    }
+
+    expect saved_patterns("plain").is_empty() and read_file("plain/pattern-key.svg") is none
+  })
+}
+
 test "a new mural removes the old one's files, and no others" with scenarios {
   with_plan(small_mural("20 20", 1), () => {
     expect run_command("plan out --format ppm").exit_code == 0
@@ -596,6 +613,35 @@ test "whatever fails, a folder that has a report has all of its panels" with sce
     if read_file("out/report.txt") is not none {
       design = read_svg("out/design.svg") else panic("there's no design")
       expect reassembled(name => read_svg("out/panel-{name}.svg")) == design
+    }
+  })
+}
+
+// These have different designs, and the first has more patterns.
+fn on_small_paper() -> Text { small_mural("70 50", 1) + "\npaper 40 30 overlap 6" }
+
+fn on_large_paper() -> Text {
+  small_mural("70 50", 1) + "\npaper 40 50 overlap 6\nswell at 30 20 radius 15 strength 30"
+}
+
+test "two runs into one folder leave one set of patterns" with scenarios {
+  with_plan(on_small_paper(), () => {
+    write_file("other", on_large_paper())
+    check_concurrent("plan out", "other out")
+  })
+}
+
+test "whatever fails, a folder that has a report has just that mural's patterns" with scenarios {
+  with_plan(on_small_paper(), () => {
+    write_file("other", on_large_paper())
+    expect run_command("other new").stdout.contains("Patterns: 2 of 2 sheets")
+    expect run_command("plan old").stdout.contains("Patterns: 4 of 4 sheets")
+    expect run_command("plan out").exit_code == 0
+    simulate(() => { _ = run_command("other out") })
+    if read_file("out/report.txt") is some(summary) {
+      whole = if read_file("old/report.txt") == summary { "old" } else { "new" }
+      expect saved_patterns("out") == saved_patterns(whole)
+      expect read_file("out/pattern-key.svg") == read_file("{whole}/pattern-key.svg")
     }
   })
 }

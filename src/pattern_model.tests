@@ -88,6 +88,7 @@ pub fn Papered.check_patterns(self, files: Map<Text, Text>) {
   for sheet in saved {
     file = files[sheet.name]
     @check_frame(sheet, file)
+    check_pens(file)
     @check_crosses(sheet, files)
     @check_dots(sheet, file)
     check_lines(sheet, @lines_in(sheet, file, "outlines"), meetings, 1.0)
@@ -116,6 +117,19 @@ fn Papered.check_frame(self, sheet: Sheet, file: Str) {
   guides = group(file, "guides")
   expect guides.contains(">{sheet.name}<")
   expect guides.contains(">{across}, {sheet.bottom * side} to {sheet.top * side} mm up<")
+}
+
+fn check_pens(file: Str) {
+  expect file.count("<g ") == 4
+  (outlines, openings) = (group(file, "outlines"), group(file, "openings"))
+  for lines in [outlines, openings] {
+    expect attribute(lines, "fill") == "none" and attribute(lines, "stroke") == "black"
+    expect 0.0 < number_in(lines, "stroke-width") < 1.0
+  }
+
+  expect openings.contains("stroke-dasharray") and not outlines.contains("stroke-dasharray")
+  expect attribute(group(file, "dots"), "fill") == "black"
+  expect attribute(group(file, "guides"), "fill") == "#e6007e"
 }
 
 // Returns a group's other attributes, and its contents.

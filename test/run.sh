@@ -18,6 +18,12 @@ expect_line 'ring from 120% to 74%'
 expect_line 'openings     2.850 m2'
 test "$(ls hoop/panel-*.svg | wc -l)" -eq 24
 
+{ cat "$(dirname "$0")/../examples/hoop.mural"; echo 'paper 900 1200 overlap 30'; } > plan
+"$PROGRAM" plan papered > printed
+expect_line 'Patterns: 18 of 27 sheets, on 17.604 m2 of paper'
+test "$(ls papered | grep -c '^pattern-.*[0-9]\.svg$')" -eq 18
+for file in hoop/*.svg; do cmp "$file" "papered/${file#hoop/}"; done
+
 # README.md warns of what larger pixels or a finer brush cost a twist, and gives the remedy.
 expect_twist() {
   printf 'wall 3000 2400\ntwist at 1500 1200 radius 900 degrees 360\n%b' "$1" > plan
@@ -42,11 +48,13 @@ brush 50
 pixel 2
 panel 4000 4000
 ring at 20000 6000 radius 4500 width 2400 strength 110
+paper 297 420 overlap 10
 END
 "$PROGRAM" plan warehouse > printed
 expect_line 'in 15000 x 6000 pixels'
 expect_line 'ring from 110% to 96%'
 expect_line 'Panels: 24,'
+expect_line "Patterns: $(ls warehouse | grep -c '^pattern-.*[0-9]\.svg$') of 3150 sheets"
 
 # Viewers that are built on libxml2 refuse an attribute of over ten million bytes.
 printf 'wall 30000 12000\ncell 100\npanel 4000 4000\n' > plan
