@@ -8,8 +8,18 @@ import ./tracing { Tracing }
 // It's centered on this pixel, and drawn within the eight around it.
 pub data Dot { x: Int, y: Int }
 
+pub spec fn Dot.is_safe(self, design: Picture, area: Rect) -> Bool {
+  every y in @y - 1..@y + 2 {
+    every x in @x - 1..@x + 2 {
+      area.has(x, y) and design.rows.get(y) is some(row) and row.get(x) == :first
+    }
+  }
+}
+
 // Returns a dot for each cell of the first color whose part in this area has room for the brush.
 pub fn in_area(plan: Plan, traced: Tracing, design: Picture, area: Rect) -> List<Dot> {
+  claim every dot in result { dot.is_safe(design, area) }
+
   var dots = List<Dot>()
   for cell, part in survey.shown_in(plan, traced, area) {
     if cell.paint() != :first or not part.fits_disc(plan.brush_radius()) { continue }

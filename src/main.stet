@@ -20,14 +20,16 @@ Options is cli.Cli { plan as "PLAN", folder as "FOLDER", format as "--format" }
 type Failure = bad_plan(Mistake) | unusable_input(Text)
 
 fn run(options: Options) {
-  // What's handed over to be saved is the eased plan's design, and a report that matches it.
-  claim before output.save(_, _, used, design, _, summary) {
+  // What's handed over to be saved is the eased plan's design, and patterns and a report to match.
+  claim before output.save(_, _, used, design, drawn, summary) {
     any easing.ease(asked) returned outcome {
       (any plan.parse returned parsed { parsed == asked })
         and used == outcome.plan
         and design.shows(used)
         and report.tells_each_change(summary, asked, used)
         and report.counts_panels(summary, used)
+        and patterns.are_for(drawn, used, design)
+        and report.counts_patterns(summary, used, drawn)
     }
   }
 

@@ -35,6 +35,17 @@ pub fn save(
 
   claim before io.remove(_, _) { save_panel never called }
 
+  // The same goes for the patterns, and no other is saved.
+  claim if succeeds {
+    every pattern in patterns { save_pattern(folder, plan, pattern) returned _ }
+  }
+
+  claim before save_pattern(_, _, saved) {
+    any pattern in patterns { identical(pattern, saved) }
+  }
+
+  claim before io.remove(_, _) { save_pattern never called }
+
   io.make_folders(folder)
   _lock = io.lock("{folder}/")
   io.remove("{folder}/{report_name}")
@@ -113,5 +124,9 @@ fn save_patterns(folder: Path, plan: Plan, design: Picture, patterns: [Pattern])
 }
 
 fn save_pattern(folder: Path, plan: Plan, pattern: Pattern) {
-  io.save("{folder}/pattern-{pattern.sheet.name()}.svg", pattern_svg.draw(pattern, plan.pixel))
+  claim if succeeds { io.save(pattern_path(folder, pattern.sheet)) returned _ }
+
+  io.save(pattern_path(folder, pattern.sheet), pattern_svg.draw(pattern, plan.pixel))
 }
+
+fn pattern_path(folder: Path, sheet: Panel) -> Path { "{folder}/pattern-{sheet.name()}.svg" }

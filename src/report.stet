@@ -36,9 +36,14 @@ pub spec fn counts_panels(text: [u8], plan: Plan) -> Bool {
   text.contains("Panels: {plan.tiling().panels().size},")
 }
 
+pub spec fn counts_patterns(text: [u8], plan: Plan, patterns: [Pattern]) -> Bool {
+  plan.paper is none or text.contains("Patterns: {patterns.size} of {plan.sheets().size} ")
+}
+
 pub fn describe(outcome: Outcome, design: Picture, patterns: [Pattern]) -> Text {
   claim lists_changes(result, outcome.warps)
   claim counts_panels(result, outcome.plan)
+  claim counts_patterns(result, outcome.plan, patterns)
 
   plan = outcome.plan
   """
