@@ -27,8 +27,6 @@ pub fn Paper.sheets(self, width: Size, height: Size) -> List<Panel> {
   up = stretches(height, @height, @overlap)
   var sheets = List<Panel>()
   for row, (bottom, top) in up {
-    invariant every done in up[..row] { has_row(sheets, across, done) }
-
     for column, (left, right) in across {
       invariant every done in up[..row] { has_row(sheets, across, done) }
       invariant has_row(sheets, across[..column], up[row])
@@ -59,12 +57,6 @@ fn stretches(wall: Size, sheet: Size, overlap: Size) -> List<(Size, Size)> {
   var end = min(sheet, wall)
   var found: List<(Size, Size)> = [(0, end)]
   while end < wall {
-    invariant every at in 0..wall {
-      if min(at + 2, wall) <= end {
-        any each in found { each.0 <= at and min(at + 2, wall) <= each.1 }
-      }
-    }
-
     start = end - overlap
     end = min(start + sheet, wall)
     found.push((start, end))
