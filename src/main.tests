@@ -524,6 +524,19 @@ test "so are a spiral's patterns" (twisted: Spiral, paper: SamplePaper) with sce
   check_patterns(twisted.text(), paper.line(twisted.pixel), :svg)
 }
 
+test "so are those of a wall that's partly plain, at the least and the most overlap"
+    with scenarios {
+  text = """
+    wall 161 95
+    cell 25
+    brush 6
+    door left 30 width 20 height 40
+    window left 50 sill 40 width 20 height 14
+    twist at 50 45 radius 40 degrees 90
+    """
+  check_patterns(text, PaperLine { width: 50, height: 41, overlap: each(4, 21) }, :svg)
+}
+
 test "paper changes nothing but the patterns and their line in the report" with scenarios {
   format = each("svg", "ppm")
   text = small_mural("40 50", 1) + "\nswell at 20 20 radius 20 strength 150"

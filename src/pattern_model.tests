@@ -91,7 +91,9 @@ pub fn Papered.check_patterns(self, files: Map<Text, Text>) {
     check_pens(file)
     @check_crosses(sheet, files)
     @check_dots(sheet, file)
-    check_lines(sheet, @lines_in(sheet, file, "outlines"), meetings, 1.0)
+    strokes = @lines_in(sheet, file, "outlines")
+    check_lines(sheet, strokes, meetings, 1.0)
+    check_ends(sheet, strokes, frames)
     check_lines(sheet, @lines_in(sheet, file, "openings"), frames, rounding)
   }
 
@@ -222,6 +224,14 @@ fn check_lines(sheet: Sheet, lines: [Line], sides: [Line], limit: F64) {
   expect_near(points_along(lines), nearby, limit)
   inside = nearby.filter(side => sheet.depth_of(middle_of(side)) > 0.0)
   expect_near(points_along(inside), lines, limit)
+}
+
+// A stroke that isn't closed only ends at the sheet's edge or at an opening.
+fn check_ends(sheet: Sheet, strokes: [Line], frames: [Line]) {
+  for stroke in strokes.filter(each => each.first() != each.last()) {
+    ends = [stroke[0], stroke[stroke.size - 1]].filter(end => sheet.depth_of(end) > rounding)
+    expect_near(ends, frames, 0.5 + rounding)
+  }
 }
 
 fn check_overlaps(sheets: [Sheet], outlines: [List<Line>]) {
