@@ -50,9 +50,10 @@
   panel that's all door or window is still saved.
 - The overlap is held to half of the paper's shorter side, even where the wall cuts a sheet smaller.
 - A stroke passes between two pixels where the warped board's own line does, so a plain line is
-  drawn just where I'd snap it. Where pixels blur a corner into a seam, the strokes turn back on
-  each side of it, and a pixel that's broken off a sharp tip gets a small loop.
-- A line that runs right along a sheet's edge is drawn on that sheet. The wall's edge gets no line.
+  drawn where I'd snap it. Where pixels blur a corner into a seam, the strokes turn back on each
+  side of it, and a pixel that's broken off a sharp tip gets a small loop.
+- A line that runs right along a sheet's edge may fall just off it. It's then on the next sheet, or
+  else it's a plain one. The wall's edge gets no line.
 - A dot is 4 mm across, or 2 mm with `pixel 1`. It's where the cell's part on that sheet is widest,
   so two sheets may dot one cell in different places.
 - Crosses are at a sheet's corners, so two strips that meet there share one. A cross is up to 20 mm
