@@ -1,5 +1,11 @@
 # Notes
 
+## Open questions
+- Should an ordinary warp get part of its strength back? A kept warp that offends by itself, such as
+  a swell of 120%, is only weakened once no ordinary one touches the cell, which can take those down
+  to 0. They then get all their strength back, or none, since the ticket for `keep` leaves the return
+  to full strength as it was.
+
 ## Rules that must always hold
 1. Cells that share a side have different colors.
 2. No cell on my wall is folded over, or too small for my brush, except for scraps that a door, a
@@ -17,6 +23,8 @@
 9. A dot is never on the second color, a door or a window.
 10. A folder with a report has exactly the patterns that it counts, all from that design.
 11. Paper never changes the design, the easing or the panels.
+12. Where a kept warp and an ordinary one touch an offending cell, an ordinary one takes the blame.
+13. A plan with no offending cell gives the same mural with `keep` as without it.
 
 ## Other rules
 - Diagonal neighbors have the same color and meet at a corner, which pixels may blur into a short
@@ -25,9 +33,11 @@
 - The brush is a disc of the smallest odd number of pixels that's at least its width. The limit on
   thin arms goes by the width in the plan.
 - A cell is reported by the first of its flaws: folded, narrow, crushed, run together, or thin.
-- An offending cell is blamed on one warp: one that folds it if there is one, or else the one that
-  squeezes it most. For a narrow or a thin cell that's over the whole cell, and otherwise at one
-  spot. A warp touches a cell if it reaches a pixel in the cell or next to it.
+- An offending cell is blamed on one of the ordinary warps that touch it. If only kept ones do, it's
+  blamed on one of those, since rule 2 outranks `keep`. A warp touches a cell if it reaches a pixel in
+  the cell or next to it, and one whose strength is 0 reaches none.
+- Among those, the blame goes to one that folds the cell if there is one, or else to the one that
+  squeezes it most. For a narrow or a thin cell that's over the whole cell, and otherwise at one spot.
 - A warp has only to touch the cell, and needn't be the cause. So twists of 400 and -400 degrees that
   undo each other may both be weakened for a pinch that overlaps them.
 - The offending cell needn't be in the design as it was asked for. Easing one warp moves the cells of
@@ -35,7 +45,7 @@
 - A warp is weakened as a whole, a sixteenth at a time. It ends at the first step where nothing is
   blamed on it, which may be less than the most that could be painted.
 - If a weakened warp can have its full strength back once the others are eased, it gets it, and
-  isn't reported.
+  isn't reported. They're tried in the plan's order, whether or not they're kept.
 - The report gives each warp's whole change, and the cell that forced its last step.
 - A cell is measured as though the pattern went on behind each edge, so a fold in the hidden part
   of a cell that shows is eased too.
