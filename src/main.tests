@@ -678,6 +678,24 @@ test "so does an overlap that's too wide or too narrow" with scenarios {
   })
 }
 
+test "so does a keep that's out of place" with scenarios {
+  kept = "swell at 300 500 radius 200 strength 30 keep"
+  (lines, message) = each(
+    ("door left 0 width 200 height 600 keep", "line 2: expected: door left X width W height H"),
+    (
+      "{kept}\npinch at 1000 500 radius 200 strength 30 keep keep",
+      "line 3: expected: pinch at X Y radius R strength PERCENT [keep]",
+    ),
+    (
+      "{kept}\ntwist at 1000 500 radius 200 degrees keep",
+      "line 3: expected: twist at X Y radius R degrees ANGLE [keep]",
+    ),
+  )
+  with_plan("wall 1400 1000\n{lines}\n", () => {
+    expect run_command("plan out") == CommandResult { exit_code: 1, stderr: "mural: {message}\n" }
+  })
+}
+
 test "a plan that can't be read exits with 2" with scenarios {
   with_plan("", () => {
     expect run_command("x out")

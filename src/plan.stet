@@ -128,26 +128,26 @@ pub fn Plan.sheets(self) -> List<Panel> {
 // The line is none if the mistake isn't on any one line.
 pub data Mistake { line: Int?, message: Text }
 
-table Keyword | form: Str                                       | may_repeat: Bool {
-  wall        | "wall WIDTH HEIGHT"                             | false
-  cell        | "cell SIDE"                                     | false
-  brush       | "brush WIDTH"                                   | false
-  pixel       | "pixel SIDE"                                    | false
-  colors      | "colors #RRGGBB #RRGGBB"                        | false
-  panel       | "panel WIDTH HEIGHT"                            | false
-  zoom        | "zoom TIMES"                                    | false
-  paper       | "paper WIDTH HEIGHT overlap LENGTH"             | false
-  door        | "door left X width W height H"                  | true
-  window      | "window left X sill Y width W height H"         | true
-  swell       | "swell at X Y radius R strength PERCENT"        | true
-  pinch       | "pinch at X Y radius R strength PERCENT"        | true
-  ring        | "ring at X Y radius R width W strength PERCENT" | true
-  twist       | "twist at X Y radius R degrees ANGLE"           | true
+table Keyword | form: Str                                       | may_repeat: Bool | may_keep: Bool {
+  wall        | "wall WIDTH HEIGHT"                             | false            | false
+  cell        | "cell SIDE"                                     | false            | false
+  brush       | "brush WIDTH"                                   | false            | false
+  pixel       | "pixel SIDE"                                    | false            | false
+  colors      | "colors #RRGGBB #RRGGBB"                        | false            | false
+  panel       | "panel WIDTH HEIGHT"                            | false            | false
+  zoom        | "zoom TIMES"                                    | false            | false
+  paper       | "paper WIDTH HEIGHT overlap LENGTH"             | false            | false
+  door        | "door left X width W height H"                  | true             | false
+  window      | "window left X sill Y width W height H"         | true             | false
+  swell       | "swell at X Y radius R strength PERCENT"        | true             | true
+  pinch       | "pinch at X Y radius R strength PERCENT"        | true             | true
+  ring        | "ring at X Y radius R width W strength PERCENT" | true             | true
+  twist       | "twist at X Y radius R degrees ANGLE"           | true             | true
 }
 
 // A line of the plan that has the right words for its keyword. The values are those that stand
 // where the keyword's form has capitals.
-type Line { number: Int, keyword: Keyword, values: List<Text> }
+type Line { number: Int, keyword: Keyword, values: List<Text>, is_kept: Bool }
 
 pub fn parse(text: Str) -> Plan {
   var lines = List<Line>(), seen = Set<Keyword>()
@@ -251,8 +251,11 @@ fn Line.read(number: Int, words: [Str]) -> Line {
   }
 
   form = keyword.form.words().list()
-  wrong_form = Mistake { line: number, message: "expected: {keyword.form}" }
-  if words.size != form.size { fail wrong_form }
+  ending = if keyword.may_keep { " [keep]" } else { "" }
+  wrong_form = Mistake { line: number, message: "expected: {keyword.form}{ending}" }
+  is_kept = keyword.may_keep and words.last() == "keep"
+  word_count = if is_kept { form.size + 1 } else { form.size }
+  if words.size != word_count { fail wrong_form }
   var values = List<Text>()
   for at, expected in form {
     if expected != expected.lower_ascii() {
@@ -262,7 +265,7 @@ fn Line.read(number: Int, words: [Str]) -> Line {
     }
   }
 
-  Line { number, keyword, values }
+  Line { number, keyword, values, is_kept }
 }
 
 fn Line.mistake(self, message: Str) -> Mistake { Mistake { line: @number, message } }
@@ -287,6 +290,7 @@ fn Line.warp(self, kind: Kind) -> Warp {
     y: @whole_number(1, -max_length, max_length),
     radius: @length(2),
     strength: @whole_number(@values.size - 1, weakest, max_strength),
+    is_kept: @is_kept,
   }
 }
 

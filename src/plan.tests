@@ -50,6 +50,47 @@ test "reads the warps in order" {
   ]
 }
 
+const warp_lines: List<Text> = [
+  "swell at 1 2 radius 3 strength 4",
+  "pinch at 5 6 radius 7 strength 0",
+  "ring at 1 2 radius 3 width 6 strength 150",
+  "twist at -10 20 radius 30 degrees -720",
+]
+
+test "a warp is kept if its line ends in keep, before any comment" {
+  text = "wall 600 300\n{each(warp_lines)}"
+  (ending, is_kept) = each(
+    (" keep", true),
+    ("\tkeep  // the ball", true),
+    (" keep// keep", true),
+    (" // keep", false),
+  )
+  expect parse(text + ending).warps == [Warp { ..parse(text).warps[0], is_kept }]
+}
+
+test "anywhere else on a warp's line, keep is a mistake" {
+  words = each(warp_lines).words().list()
+  ending = each("", " keep")
+  for at in 0..words.size {
+    // It comes before a word, or in its place.
+    for rest in [at, at + 1] {
+      line = "{words[..at].join(" ")} keep {words[rest..].join(" ")}{ending}"
+      expect refusal("wall 600 300\n{line}").starts_with("2: ")
+    }
+  }
+}
+
+test "a warp's line can end in nothing but one keep" {
+  ending = each("keep keep", "keep 4", "4", "Keep", "kept", "[keep]")
+  expect refusal("wall 600 300\nswell at 1 2 radius 3 strength 4 {ending}")
+    == "2: expected: swell at X Y radius R strength PERCENT [keep]"
+}
+
+test "only a warp can be kept" {
+  keyword = each(Keyword.all.filter(word => word is not :swell | :pinch | :ring | :twist))
+  expect refusal("{keyword.form} keep") == "1: expected: {keyword.form}"
+}
+
 test "refuses a warp that makes no sense" {
   expect refusal("wall 600 300\nswell at 1 2 radius 3 strength -4")
     == "2: '-4' isn't a whole number from 0 to 10000"

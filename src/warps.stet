@@ -11,8 +11,16 @@ pub type Strength = Int where -max_strength <= it <= max_strength
 
 pub const max_strength = 10_000
 
-// `line` is where the plan has it.
-pub data Warp { line: Int, kind: Kind, x: Int, y: Int, radius: Int, strength: Strength }
+// `line` is where the plan has it. If it's kept, the ordinary warps give way to it.
+pub data Warp {
+  line: Int,
+  kind: Kind,
+  x: Int,
+  y: Int,
+  radius: Int,
+  strength: Strength,
+  is_kept: Bool = false,
+}
 
 // What a warp does around one point. `squeeze` is how many times shorter it makes things there, in
 // the direction that suffers most.
