@@ -6,6 +6,7 @@ import ./warps { Effect }
 
 // What one warp does to one cell. `total` adds up logarithms, as squeezes multiply.
 data Strain {
+  is_kept: Bool,
   is_touching: Bool = false,
   is_folding: Bool = false,
   peak: F64 = 0.0,
@@ -44,8 +45,10 @@ fn most_responsible(strains: [Strain], flaw: Flaw) -> Size? {
   worst
 }
 
+// Any ordinary warp is blamed before a kept one, however little it does to the cell.
 // It takes a squeeze all over a cell to make it narrow or thin. The other flaws are in one spot.
 fn Strain.is_worse_than(self, other: Strain, flaw: Flaw) -> Bool {
+  if @is_kept != other.is_kept { return other.is_kept }
   if @is_folding != other.is_folding { return @is_folding }
   match flaw {
     :narrow(_) | :thin => @total > other.total
@@ -58,7 +61,7 @@ fn strains_on(plan: Plan, shape: Shape) -> List<Strain> {
     if strain.is_touching { touches(plan, index, shape) }
   }
 
-  var strains = List.filled(plan.warps.size, Strain {})
+  var strains = plan.warps.map(warp => Strain { is_kept: warp.is_kept })
   for row in shape.grown().rows {
     for span in row.spans {
       for x in span.start..span.end {

@@ -57,3 +57,31 @@ test "a warp that's applied first is blamed where a later one has carried it" {
     "twist at 300 250 radius 2000 degrees 180",
   ]) == [0]
 }
+
+test "an ordinary warp is blamed for a kept one that it overlaps, in either order" {
+  gentle = "swell at 300 250 radius 400 strength 15"
+  kept = each(
+    "pinch at 250 250 radius 250 strength 90 keep",
+    "swell at 250 250 radius 100 strength 150 keep",
+    "ring at 250 250 radius 100 width 80 strength 150 keep",
+    "twist at 200 200 radius 30 degrees 3000 keep",
+  )
+  expect blamed([gentle, kept]) == [0]
+  expect blamed([kept, gentle]) == [1]
+}
+
+test "a kept warp that folds has no say in which ordinary one is blamed" {
+  gentle = "swell at 300 250 radius 400 strength 15"
+  kept = "swell at 250 250 radius 20 strength 150 keep"
+  sharp = "twist at 250 250 radius 30 degrees 600"
+  expect blamed([gentle, kept, sharp]) == [2]
+  expect blamed([sharp, kept, gentle]) == [0]
+}
+
+test "the harsher of two kept warps is blamed, if no ordinary one touches the cell" {
+  gentle = "swell at 300 250 radius 400 strength 15 keep"
+  harsh = "swell at 250 250 radius 100 strength 150 keep"
+  idle = each("twist at 550 50 radius 40 degrees 30", "twist at 250 250 radius 200 degrees 0")
+  expect blamed([idle, gentle, harsh]) == [2]
+  expect blamed([harsh, gentle, idle]) == [0]
+}

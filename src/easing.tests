@@ -46,6 +46,19 @@ test "a warp gets its strength back once the one that made it offend is eased" {
   ])[1] == 80
 }
 
+test "a kept warp that folds by itself is eased as an ordinary one is" {
+  expect strengths_of([
+    "swell at 150 150 radius 140 strength 120 keep",
+    "pinch at 480 150 radius 100 strength 60",
+  ]) == [98, 60]
+}
+
+test "a warp that gave way in vain gets all its strength back, or none" {
+  kept = "swell at 150 150 radius 140 strength 120 keep"
+  expect strengths_of([kept, "twist at 150 150 radius 140 degrees 10"]) == [98, 10]
+  expect strengths_of([kept, "twist at 150 150 radius 140 degrees 900"]) == [98, 0]
+}
+
 test "a warp that only takes pixels from a cell is still eased" {
   // These cells have no pixel to spare.
   asked = plan.parse("wall 30 30\ncell 3\nbrush 3\npixel 1\ntwist at 15 15 radius 2 degrees 170")
