@@ -46,6 +46,23 @@ test "a warp gets its strength back once the one that made it offend is eased" {
   ])[1] == 80
 }
 
+test "a kept warp that can be painted alone loses nothing to a decoration, before it or after it" {
+  kept = each(
+    "swell at 250 150 radius 140 strength 70 keep",
+    "pinch at 250 150 radius 250 strength 70 keep",
+    "ring at 250 150 radius 100 width 120 strength 70 keep",
+    "twist at 250 150 radius 140 degrees 70 keep",
+  )
+  decoration = each(
+    "swell at 300 150 radius 140 strength 300",
+    "pinch at 250 150 radius 250 strength 100",
+    "ring at 200 100 radius 100 width 80 strength 150",
+    "twist at 250 150 radius 150 degrees -900",
+  )
+  expect strengths_of([kept, decoration])[0] == 70
+  expect strengths_of([decoration, kept])[1] == 70
+}
+
 test "a kept warp that folds by itself is eased as an ordinary one is" {
   expect strengths_of([
     "swell at 150 150 radius 140 strength 120 keep",

@@ -692,6 +692,48 @@ test "a warp that's far from the kept one is eased too" with scenarios {
     """)
 }
 
+// Returns every file that this plan saves.
+fn mural_of(text: Str, format: Format) -> Map<Text, List<u8>> {
+  write_file("plan", text)
+  expect run_command("plan out --format {format.name}").exit_code == 0
+  paths = scenarios.main_host().edit_disk(disk => disk.files.keys())
+  Map.of(paths.filter(path => path.starts_with("out/")), path => {
+    (path, read_file_bytes(path) else panic("{path} was listed"))
+  })
+}
+
+// Writes the eased strengths into a plan, as few generated ones are sound to begin with.
+fn made_sound(text: Str) -> Text {
+  var lines = text.lines().map(line => "{line}")
+  for warp in easing.ease(plan.parse(text)).plan.warps {
+    (start, _) = lines[warp.line - 1].trim_suffix(" keep").cut_last(' ')
+    lines[warp.line - 1] = "{start} {warp.strength}{if warp.is_kept { " keep" } else { "" }}"
+  }
+
+  lines.join("\n")
+}
+
+test "keep changes no file of a plan that has no offending cell" (
+  sample: Sample,
+  paper: SamplePaper,
+  format: Format,
+) with scenarios {
+  text = "{made_sound(sample.text())}\n{paper.line(sample.pixel).text()}"
+  with_plan("", () => {
+    expect mural_of(text, format) == mural_of(text.replace(" keep", ""), format)
+    expect read_file("out/report.txt") is some(summary)
+      and summary.contains("No warp was weakened.")
+  })
+}
+
+test "keeping every warp is the same as keeping none" (sample: Sample) with scenarios {
+  ordinary = sample.text().replace(" keep", "")
+  kept = ordinary.lines().map(line => if line.contains(" at ") { "{line} keep" } else { "{line}" })
+  with_plan("", () => {
+    expect mural_of(kept.join("\n"), :svg) == mural_of(ordinary, :svg)
+  })
+}
+
 test "a new mural removes the old one's files, and no others" with scenarios {
   with_plan(small_mural("20 20", 1), () => {
     expect run_command("plan out --format ppm").exit_code == 0

@@ -100,9 +100,18 @@ fn checked_blame(wall: Wall) -> List<Blamed> {
   offenders.map(offender => {
     warp = blame.culprit(wall.plan, offender)
     cell = offender.measured.cell
-    expect deserves_blame(warp, offender.flaw, wall.steps_near(cells[cell]))
+    expect deserves_blame(
+      warp,
+      offender.flaw,
+      open_to_blame(wall.plan, wall.steps_near(cells[cell])),
+    )
     Blamed { warp, cell, flaw: offender.flaw }
   })
+}
+
+fn open_to_blame(plan: Plan, steps: [Step]) -> List<Step> {
+  ordinary = steps.filter(step => not plan.warps[step.warp].is_kept)
+  if ordinary.is_empty() { steps } else { ordinary }
 }
 
 fn deserves_blame(warp: Int, flaw: Flaw, steps: [Step]) -> Bool {

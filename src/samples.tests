@@ -23,6 +23,7 @@ data SampleWarp {
   radius: Radius,
   tube: Percent,
   strength: Strength,
+  is_kept: Bool,
 }
 
 data SampleOpening { is_door: Bool, left: Percent, sill: Percent, width: Percent, height: Percent }
@@ -75,7 +76,8 @@ fn Sample.warp_line(self, warp: SampleWarp) -> Text {
   }
 
   center = "{@mm(@width) * warp.x / 100} {@mm(@height) * warp.y / 100}"
-  "{warp.kind.name} at {center} radius {radius} {rest}"
+  ending = if warp.is_kept { " keep" } else { "" }
+  "{warp.kind.name} at {center} radius {radius} {rest}{ending}"
 }
 
 type SpiralCell = Int where 22 <= it <= 30
