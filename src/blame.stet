@@ -1,7 +1,7 @@
 // Decides which warp is responsible for an offending cell.
 import ./flaws { Flaw, Offender }
 import ./plan { Plan }
-import ./shape { Shape }
+import ./shape { Shape, Span }
 import ./warps { Effect }
 
 // What one warp does to one cell. `total` adds up logarithms, as squeezes multiply.
@@ -23,9 +23,17 @@ pub spec fn touches(plan: Plan, warp: Int, shape: Shape) -> Bool {
   }
 }
 
+// The warp touches the cell. If it's kept, no ordinary warp does.
+pub spec fn may_blame(plan: Plan, warp: Int, shape: Shape) -> Bool {
+  touches(plan, warp, shape)
+    and if plan.warps.get(warp) is some(blamed) and blamed.is_kept {
+      every index, other in plan.warps { other.is_kept or not touches(plan, index, shape) }
+    }
+}
+
 // Returns the index of the warp.
 pub fn culprit(plan: Plan, offender: Offender) -> Size {
-  claim touches(plan, result, offender.measured.shape)
+  claim may_blame(plan, result, offender.measured.shape)
 
   most_responsible(strains_on(plan, offender.measured.shape), offender.flaw)
     else panic("a cell that no warp touches is a plain square, which can't offend")
@@ -34,6 +42,9 @@ pub fn culprit(plan: Plan, offender: Offender) -> Size {
 fn most_responsible(strains: [Strain], flaw: Flaw) -> Size? {
   claim if result is some(index) { index < strains.size and strains[index].is_touching }
   claim (result is none) == every strain in strains { not strain.is_touching }
+  claim if result is some(index) and strains[index].is_kept {
+    every strain in strains { strain.is_kept or not strain.is_touching }
+  }
 
   var worst: Size? = none
   for index, strain in strains {
@@ -57,22 +68,65 @@ fn Strain.is_worse_than(self, other: Strain, flaw: Flaw) -> Bool {
 }
 
 fn strains_on(plan: Plan, shape: Shape) -> List<Strain> {
-  claim every index, strain in result {
-    if strain.is_touching { touches(plan, index, shape) }
-  }
+  claim result.size == plan.warps.size
+  claim every index, strain in result { strain.is_kept == plan.warps[index].is_kept }
+  claim every index, strain in result { strain.is_touching == touches(plan, index, shape) }
 
   var strains = plan.warps.map(warp => Strain { is_kept: warp.is_kept })
-  for row in shape.grown().rows {
-    for span in row.spans {
+  grown = shape.grown()
+  for row_at, row in grown.rows {
+    invariant every done in grown.rows[..row_at] { are_noted(strains, plan, done.y, done.spans) }
+
+    for span_at, span in row.spans {
+      invariant every done in grown.rows[..row_at] { are_noted(strains, plan, done.y, done.spans) }
+      invariant are_noted(strains, plan, row.y, row.spans[..span_at])
+
       for x in span.start..span.end {
-        _ = warps.trace_back(plan.warps, plan.center_of(x, row.y), (index, effect) => {
-          strains[index].add(effect)
-        })
+        invariant every done in grown.rows[..row_at] {
+          are_noted(strains, plan, done.y, done.spans)
+        }
+
+        invariant are_noted(strains, plan, row.y, row.spans[..span_at])
+        invariant every left in span.start..x { is_noted(strains, plan, left, row.y) }
+
+        add_pixel(edit strains, plan, x, row.y)
       }
     }
   }
 
+  prove every x: Int {
+    every y: Int {
+      if grown.has(x, y) { is_noted(strains, plan, x, y) }
+    }
+  }
+
   strains
+}
+
+// Each warp that reaches the pixel is marked as touching.
+spec fn is_noted(strains: [Strain], plan: Plan, x: Int, y: Int) -> Bool {
+  every index, strain in strains {
+    if warps.acts_on(plan.warps, index, plan.center_of(x, y)) { strain.is_touching }
+  }
+}
+
+spec fn are_noted(strains: [Strain], plan: Plan, y: Int, spans: [Span]) -> Bool {
+  every span in spans {
+    every x in span.start..span.end { is_noted(strains, plan, x, y) }
+  }
+}
+
+fn add_pixel(edit strains: [Strain], plan: Plan, x: Int, y: Int) {
+  claim every index, strain in strains {
+    was = (old strains)[index]
+    strain.is_kept == was.is_kept
+      and strain.is_touching
+        == (was.is_touching or warps.acts_on(plan.warps, index, plan.center_of(x, y)))
+  }
+
+  _ = warps.trace_back(plan.warps, plan.center_of(x, y), (index, effect) => {
+    strains[index].add(effect)
+  })
 }
 
 fn Strain.add(edit self, effect: Effect) {

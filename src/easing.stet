@@ -72,11 +72,11 @@ spec fn offenders_in(plan: Plan) -> [Offender] {
   flaws.find(plan, traced, survey.measure(plan, traced))
 }
 
-spec fn touches_an_offender(plan: Plan, warp: Int) -> Bool {
-  any offender in offenders_in(plan) { blame.touches(plan, warp, offender.measured.shape) }
+spec fn may_be_blamed(plan: Plan, warp: Int) -> Bool {
+  any offender in offenders_in(plan) { blame.may_blame(plan, warp, offender.measured.shape) }
 }
 
-// All that happens in a round is that some warps which touch an offending cell get weaker.
+// All that happens in a round is that some warps which may be blamed for a cell get weaker.
 spec fn is_fair_round(before: Plan, after: Plan) -> Bool {
   after == Plan { ..before, warps: after.warps }
     and after.warps.size == before.warps.size
@@ -85,7 +85,7 @@ spec fn is_fair_round(before: Plan, after: Plan) -> Bool {
       warp == was
         or (warp == Warp { ..was, strength: warp.strength }
           and warp.strength.abs() < was.strength.abs()
-          and touches_an_offender(before, index))
+          and may_be_blamed(before, index))
     }
 }
 
@@ -123,6 +123,7 @@ pub fn ease(asked: Plan) -> Outcome {
   claim if offenders_in(asked).is_empty() { result.plan == asked }
 
   // Whatever strength a warp has lost, it lost in rounds in which it touched an offending cell.
+  // If it's kept, no ordinary warp touched that cell.
   claim any drafts: Drafts {
     drafts.plans.last() is some(last)
       and drafts.lead(asked, last)
@@ -162,7 +163,7 @@ fn after_a_round(asked: Plan, outcome: Outcome) -> Outcome {
   claim is_fair_round(outcome.plan, result.plan)
 
   complaints = parallel.map(outcome.offenders, each => complain(outcome.plan, each))
-  prove every complaint in complaints { touches_an_offender(outcome.plan, complaint.warp) }
+  prove every complaint in complaints { may_be_blamed(outcome.plan, complaint.warp) }
   var eased = copy outcome.warps
   weaken_blamed(edit eased, complaints)
   inspect(asked, eased)
@@ -209,7 +210,7 @@ fn with_one_restored(asked: Plan, outcome: Outcome) -> Outcome? {
 }
 
 fn complain(plan: Plan, offender: Offender) -> Complaint {
-  claim blame.touches(plan, result.warp, offender.measured.shape)
+  claim blame.may_blame(plan, result.warp, offender.measured.shape)
 
   Complaint {
     warp: blame.culprit(plan, offender),

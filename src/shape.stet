@@ -156,14 +156,52 @@ pub spec fn Shape.is_all_near(self, other: Shape) -> Bool {
   }
 }
 
+pub spec fn Shape.has(self, x: Int, y: Int) -> Bool {
+  any row in @rows {
+    row.y == y and any span in row.spans { span.start <= x < span.end }
+  }
+}
+
+spec fn is_widened(y: Int, span: Span, widened: [(Int, Span)]) -> Bool {
+  any each in widened {
+    each.0 == y and each.1.start == span.start - 1 and each.1.end == span.end + 1
+  }
+}
+
+spec fn are_widened(y: Int, spans: [Span], widened: [(Int, Span)]) -> Bool {
+  every span in spans {
+    every near in y - 1..y + 2 { is_widened(near, span, widened) }
+  }
+}
+
+spec fn Shape.covers(self, y: Int, part: Span) -> Bool {
+  any row in @rows {
+    row.y == y and any span in row.spans { span.start <= part.start and part.end <= span.end }
+  }
+}
+
 // Returns the pixels that are near the shape.
 pub fn Shape.grown(self) -> Shape {
   claim result.is_all_near(self)
+  claim every x: Int {
+    every y: Int {
+      if @is_near(x, y) { result.has(x, y) }
+    }
+  }
 
   var widened = List<(Int, Span)>()
-  for row in @rows {
-    for span in row.spans {
-      for y in row.y - 1..=row.y + 1 {
+  for row_at, row in @rows {
+    invariant every done in @rows[..row_at] { are_widened(done.y, done.spans, widened) }
+
+    for span_at, span in row.spans {
+      invariant every done in @rows[..row_at] { are_widened(done.y, done.spans, widened) }
+      invariant are_widened(row.y, row.spans[..span_at], widened)
+
+      for y in row.y - 1..row.y + 2 {
+        invariant every done in @rows[..row_at] { are_widened(done.y, done.spans, widened) }
+        invariant are_widened(row.y, row.spans[..span_at], widened)
+        invariant every below in row.y - 1..y { is_widened(below, span, widened) }
+
         widened.push((y, Span { start: span.start - 1, end: span.end + 1 }))
       }
     }
@@ -175,8 +213,13 @@ pub fn Shape.grown(self) -> Shape {
 
   widened.sort_by(((y, span)) => (y, span.start))
   var grown = Shape {}
-  for (y, span) in widened {
+  prove every row in @rows { are_widened(row.y, row.spans, widened) }
+  for at, (y, span) in widened {
     invariant grown.is_all_near(self)
+    invariant every each in widened[..at] { grown.covers(each.0, each.1) }
+    invariant if grown.rows.last() is some(row) and row.spans.last() is some(last) {
+      every each in widened[at..] { each.0 != row.y or last.start <= each.1.start }
+    }
 
     if edit grown.rows.last() is some(row)
         and row.y == y
