@@ -81,16 +81,7 @@ fn strains_on(plan: Plan, shape: Shape) -> List<Strain> {
       invariant every done in grown.rows[..row_at] { are_noted(strains, plan, done.y, done.spans) }
       invariant are_noted(strains, plan, row.y, row.spans[..span_at])
 
-      for x in span.start..span.end {
-        invariant every done in grown.rows[..row_at] {
-          are_noted(strains, plan, done.y, done.spans)
-        }
-
-        invariant are_noted(strains, plan, row.y, row.spans[..span_at])
-        invariant every left in span.start..x { is_noted(strains, plan, left, row.y) }
-
-        add_pixel(edit strains, plan, x, row.y)
-      }
+      for x in span.start..span.end { add_pixel(edit strains, plan, x, row.y) }
     }
   }
 

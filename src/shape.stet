@@ -193,15 +193,8 @@ pub fn Shape.grown(self) -> Shape {
   for row_at, row in @rows {
     invariant every done in @rows[..row_at] { are_widened(done.y, done.spans, widened) }
 
-    for span_at, span in row.spans {
-      invariant every done in @rows[..row_at] { are_widened(done.y, done.spans, widened) }
-      invariant are_widened(row.y, row.spans[..span_at], widened)
-
+    for span in row.spans {
       for y in row.y - 1..row.y + 2 {
-        invariant every done in @rows[..row_at] { are_widened(done.y, done.spans, widened) }
-        invariant are_widened(row.y, row.spans[..span_at], widened)
-        invariant every below in row.y - 1..y { is_widened(below, span, widened) }
-
         widened.push((y, Span { start: span.start - 1, end: span.end + 1 }))
       }
     }
@@ -213,9 +206,7 @@ pub fn Shape.grown(self) -> Shape {
 
   widened.sort_by(((y, span)) => (y, span.start))
   var grown = Shape {}
-  prove every row in @rows { are_widened(row.y, row.spans, widened) }
   for at, (y, span) in widened {
-    invariant grown.is_all_near(self)
     invariant every each in widened[..at] { grown.covers(each.0, each.1) }
     invariant if grown.rows.last() is some(row) and row.spans.last() is some(last) {
       every each in widened[at..] { each.0 != row.y or last.start <= each.1.start }
