@@ -58,16 +58,22 @@ test "cutting cells to scraps, by an opening or the wall's edge, makes none offe
   sample: Sample,
   spiral: Spiral,
 ) {
-  for asked in [sample.plan(), spiral.plan()] {
-    blank = Plan { ..asked, openings: [] }
-    expect offending_cells(blank).has_all(offending_cells(asked))
+  for asked in [sample.plan(), spiral.plan()] { check_cuts(asked) }
+}
 
-    // A harsh warp may break a speck off a cell. That's no scrap, and it's measured alone if the
-    // rest is far off the wall.
-    larger = Plan { ..blank, width: asked.width + asked.cell, height: asked.height + asked.cell }
-    for cell in offending_cells(blank).difference(offending_cells(larger)) {
-      expect wall_model.is_in_pieces(Wall.of(larger).cells()[cell])
-    }
+test "a speck that a harsh pinch breaks off a cell isn't a scrap" {
+  check_cuts(plan.parse("wall 3 3\npixel 1\nbrush 6\ncell 7\npinch at 0 0 radius 10 strength 367"))
+}
+
+fn check_cuts(asked: Plan) {
+  blank = Plan { ..asked, openings: [] }
+  expect offending_cells(blank).has_all(offending_cells(asked))
+
+  // A harsh warp may break a speck off a cell. That's no scrap, and it's measured alone if the
+  // rest is far off the wall.
+  larger = Plan { ..blank, width: asked.width + asked.cell, height: asked.height + asked.cell }
+  for cell in offending_cells(blank).difference(offending_cells(larger)) {
+    expect wall_model.is_in_pieces(Wall.of(larger).cells()[cell])
   }
 }
 
