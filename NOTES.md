@@ -34,8 +34,8 @@
   thin arms goes by the width in the plan.
 - A cell is reported by the first of its flaws: folded, narrow, crushed, run together, or thin.
 - An offending cell is blamed on one of the ordinary warps that touch it. If only kept ones do, it's
-  blamed on one of those, since rule 2 outranks `keep`. A warp touches a cell if it reaches a pixel in
-  the cell or next to it, and one whose strength is 0 reaches none.
+  blamed on one of those, since rules 2 and 7 outrank `keep`. A warp touches a cell if it reaches a
+  pixel in or next to the part that's looked at, and one whose strength is 0 reaches none.
 - Among those, the blame goes to one that folds the cell if there is one, or else to the one that
   squeezes it most. For a narrow or a thin cell that's over the whole cell, and otherwise at one spot.
 - A warp has only to touch the cell, and needn't be the cause. So twists of 400 and -400 degrees that
