@@ -62,3 +62,63 @@ with `wall 1400 1000`, `cell 100`, `brush 40` and `pixel 4`.
 5. **Should a run remove files from a folder that never held a mural?** My own report.txt, design.ppm,
    panel-V2.svg and panel-DOOR1.svg were replaced or removed without a word. README.md warns of it,
    but it's easy to do with `.` as the folder.
+
+## 2027-01-08, of 3de79b8
+A second look, where the review above didn't. One very small bug, and five more things for the owner
+to decide, of which the first matters most. The code hasn't changed, so all of the above is still open.
+
+### What I tried
+- 1,200 random plans of up to 450 x 300 pixels, with a brush of up to 17, against a measure of my own.
+  It checked the final design for all five flaws, the Cells line, that each change was needed, and a
+  lone warp's reason. In the files it checked the panels' grid labels, both keys, and the patterns'
+  sizes, dashed lines and crosses. No mismatch or panic.
+- 400 of those through the program as it was before `keep`. Every file was the same, byte for byte.
+- 1,500 plans with two warps side by side, against each warp alone. Question 6 came from these.
+- Odd command lines, 30 ways to name the folder, odd names and a pipe among its files, a write that
+  fails, and odd numbers and line endings in the plan.
+- Warps of 100% centered right on a pixel, warps far smaller than a cell or far larger than the wall,
+  and cells from 7 to 3,000 mm. The slowest was a twist of 3,000 degrees over all of the hoop's wall:
+  47 s with a radius of 5 m, and 71 s with one of a kilometer.
+- I looked at keys, narrow panels and a pattern with the widest overlap, in a browser.
+
+### Bug: a folder whose name ends in `/.` is refused
+    tmp/main examples/hoop.mural out/.
+
+**Right answer:** the mural is saved in `out`, as it is for `out/` and `out/./`. It's the same folder,
+and it can be written. README.md keeps exit code 3 for output that can't be.
+
+**What it did:** it saved nothing, exited with 3, and printed
+
+    mural: "(an invalid path, such as one with a name that's empty, . or .., or contains a slash)": the path or the operation is invalid
+
+`"$PWD/."` fails too, as it would for a script that joins a folder to `.`. A plain `.` works, and a
+mural that's already in the folder isn't harmed.
+
+### For the owner to decide
+These also follow the rules as they're written. They're numbered on from the review above.
+
+6. **Should a warp lose strength for a flaw that it doesn't reach?** These two are 50 mm apart:
+
+       wall 2000 1200
+       twist at 550 500 radius 400 degrees 450
+       swell at 1500 500 radius 500 strength 110
+
+   Alone, they end at 232 degrees and 96%, and a plan that asks for both of those needs no easing.
+   Together, the twist still ends at 232, but the swell drops to 68%, or to 59% if the twist is kept.
+   The report says that the swell "ran two cells of one color together, near 927 593", which is
+   inside the twist and outside the swell. NOTES.md allows it, since a warp "needn't be the cause",
+   and gets back all of its strength or none. So it's the open question there, but it needs no `keep`
+   and no overlap. Of my 1,228 pairs that were eased, 54 lost strength in vain, and 28 lost over 15%.
+7. **Should each piece of a split cell get a dot?** Take `wall 1200 1200`, `cell 400`,
+   `window left 500 sill 200 width 200 height 800`, `swell at 600 600 radius 500 strength 50` and
+   `paper 1200 1200 overlap 20`. The window cuts the middle cell into two pieces, each 214 x 620 mm.
+   Only the left one has a dot, so filling the dotted shapes leaves the right one in the wrong color.
+8. **Should a run that can't write keep the old mural?** I saved the hoop, and ran it again under
+   `ulimit -f 100`, in place of a full disk. It exited with 3, and the folder's 27 files were gone,
+   with none in their place. README.md says that they're removed first. If the plan was edited between
+   the runs, the design that's half painted can only be had again by undoing the edit.
+9. **Should a comment end at a lone carriage return, or at U+2028?** Some editors show those as line
+   breaks. Put one after `wall 600 400 // hall`, and then `door left 0 width 100 height 300`. The door
+   is read as part of the comment, so it's painted over, and the run succeeds. LF and CRLF are fine.
+10. **Should rounding add a row and a column of panels?** `wall 3000 3000` with `pixel 3` gives 16
+    panels in place of 9, since the default panel becomes 999 mm. Seven of them are 3 mm across.
