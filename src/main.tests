@@ -839,6 +839,26 @@ test "whatever fails, a folder that has a report has just that mural's patterns"
   })
 }
 
+test "a folder may end in a dot" with scenarios {
+  with_plan("wall 600 400\n", () => {
+    stdout = """
+      Wall: 600 x 400 mm, in 300 x 200 pixels
+      Cells: 6, from 198 to 198 mm wide, of which edges cut 0
+      Panels: 1, from A1 at the bottom left to A1, at zoom 2
+
+      No warp was weakened.
+
+      Areas:
+        #14213d      0.120 m2 (30,000 pixels)
+        #f4ecd8      0.120 m2 (30,000 pixels)
+        openings     0.000 m2 (0 pixels)
+
+      """
+    expect run_command("plan out/.") == CommandResult { stdout }
+    expect read_file("out/report.txt") == stdout
+  })
+}
+
 test "a folder that can't be made exits with 3" with scenarios {
   with_plan("wall 200 200", () => { expect run_command("plan plan/out").exit_code == 3 })
 }
