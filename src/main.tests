@@ -859,6 +859,33 @@ test "a folder may end in a dot" with scenarios {
   })
 }
 
+// The slashes, and the dots between them, that can follow a name and still mean the same folder.
+type Filler = List<Bool> where it.size <= 3
+
+fn spelled(filler: Filler) -> Text {
+  filler.map(has_dot => if has_dot { "/." } else { "/" }).join("")
+}
+
+test "however a folder is spelled, it gets the mural, and a plan in it is safe" (
+  starts_with_dot: Bool,
+  middle: Filler,
+  ending: Filler,
+) with scenarios {
+  folder = "{if starts_with_dot { "./" } else { "" }}murals{spelled(middle)}/out{spelled(ending)}"
+  with_plan("wall 20 20\npaper 20 20 overlap 4", () => {
+    // The first run makes the folder, and the second finds a mural in it.
+    for _ in 0..2 {
+      result = run_command("plan {folder}")
+      expect result.exit_code == 0 and read_file("murals/out/report.txt") == result.stdout
+    }
+
+    write_file("murals/out/key.svg", "wall 20 20")
+    expect run_command("murals/out/key.svg {folder}")
+      == CommandResult { exit_code: 2, stderr: "mural: the mural's files would replace the plan\n" }
+    expect read_file("murals/out/key.svg") == "wall 20 20"
+  })
+}
+
 test "a folder that can't be made exits with 3" with scenarios {
   with_plan("wall 200 200", () => { expect run_command("plan plan/out").exit_code == 3 })
 }
