@@ -39,7 +39,7 @@ fn run(options: Options) {
   }
 
   file = options.plan.path()
-  folder = options.folder.path()
+  folder = folder_path(options.folder)
   text = io.read_text(file) catch e { fail Failure.unusable_input("{e}") }
   asked = plan.parse(text) catch Mistake(mistake) { fail Failure.bad_plan(mistake) }
   if output.would_replace(folder, file) {
@@ -52,6 +52,14 @@ fn run(options: Options) {
   summary = report.describe(outcome, design, drawn)
   output.save(folder, options.format, outcome.plan, design, drawn, summary)
   io.write_stdout(summary)
+}
+
+// A name that's joined to "out/." would make "/./", which a Path takes for a marker of its own.
+fn folder_path(folder: cli.File) -> Path {
+  typed = folder.setting()
+  if not typed.ends_with("/.") { return folder.path() }
+  closed: system.Setting = "{typed}/"
+  "{closed}"
 }
 
 fn report_error(exit_code: u8, message: Str) -> u8 {

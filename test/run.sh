@@ -35,6 +35,12 @@ expect_twist 'pixel 5' 106
 expect_twist 'brush 6' 131
 expect_twist 'brush 6\npixel 1' 171
 
+printf 'wall 600 400\n' > plan
+for folder in dotted/. "$PWD/dotted/."; do
+  "$PROGRAM" plan "$folder" > printed
+  cmp printed dotted/report.txt
+done
+
 printf 'wall 270 330\npanel 10 10\n' > plan
 "$PROGRAM" plan mosaic > printed
 expect_line 'Panels: 891, from A1 at the bottom left to AA33,'
