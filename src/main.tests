@@ -734,6 +734,27 @@ test "keeping every warp is the same as keeping none" (sample: Sample) with scen
   })
 }
 
+test "a lone carriage return, U+2028 and U+2029 each end a line" with scenarios {
+  text = "wall 1400 1000 // hall\rdoor left 0 width 100 height 300\r\n"
+    + "cell 100 // small\u{2028}brush 40 // wide\u{2029}pixel 4\r"
+    + "swell at 700 500 radius 380 strength 80\r"
+  expect_printed(text, """
+    Wall: 1400 x 1000 mm, in 350 x 250 pixels
+    Cells: 137, from 44 to 204 mm wide, of which edges cut 0
+    Panels: 2, from A1 at the bottom left to B1, at zoom 2
+
+    Weakened 1 of 1 warp:
+      line 6: swell from 80% to 70%
+        at 75% it left a cell 36 mm wide, near 518 202
+
+    Areas:
+      #14213d      0.680 m2 (42,500 pixels)
+      #f4ecd8      0.690 m2 (43,125 pixels)
+      openings     0.030 m2 (1,875 pixels)
+
+    """)
+}
+
 test "a new mural removes the old one's files, and no others" with scenarios {
   with_plan(small_mural("20 20", 1), () => {
     expect run_command("plan out --format ppm").exit_code == 0
