@@ -102,6 +102,35 @@ test "reads a file that was saved on Windows" {
   expect parse("\u{feff}wall 600 300\r\ncell 50\r\n").cell == 50
 }
 
+table Ending          | text: Str {
+  lf                  | "\n"
+  crlf                | "\r\n"
+  cr                  | "\r"
+  line_separator      | "\u{2028}"
+  paragraph_separator | "\u{2029}"
+}
+
+data Written { has_door: Bool, has_comment: Bool, ending: Ending }
+
+test "every line is read and counted, whichever way the one before it ends" (lines: List<Written>) {
+  var text = "", door_lines = List<Int>()
+  for index, line in lines {
+    if line.has_door {
+      text.add("door left 0 width 100 height 300")
+      door_lines.push(index + 1)
+    }
+
+    if line.has_comment { text.add("// hall") }
+
+    // An empty line between a CR and an LF would make them one ending.
+    if text.ends_with("\r") and line.ending == :lf { text.add(" ") }
+    text.add(line.ending.text)
+  }
+
+  expect parse("{text}wall 600 400").openings.map(door => door.line) == door_lines
+  expect refusal("{text}wall 600") == "{lines.size + 1}: expected: wall WIDTH HEIGHT"
+}
+
 test "says what's wrong, and on which line" {
   expect refusal("") == "the plan needs a line: wall WIDTH HEIGHT"
   expect refusal("wall 600") == "1: expected: wall WIDTH HEIGHT"
