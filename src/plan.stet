@@ -151,7 +151,7 @@ type Line { number: Int, keyword: Keyword, values: List<Text>, is_kept: Bool }
 
 pub fn parse(text: Str) -> Plan {
   var lines = List<Line>(), seen = Set<Keyword>()
-  for index, whole in text.trim_prefix("\u{feff}").lines() {
+  for index, whole in with_plain_endings(text).trim_prefix("\u{feff}").lines() {
     (content, _) = whole.cut_text("//")
     if content.is_blank() { continue }
     line = Line.read(index + 1, content.words().list())
@@ -173,6 +173,11 @@ pub fn parse(text: Str) -> Plan {
   }
 
   plan
+}
+
+// An editor may show any of these as the end of a line. CRLF goes first, so that it counts once.
+fn with_plain_endings(text: Str) -> Text {
+  text.replace("\r\n", "\n").replace("\r", "\n").replace("\u{2028}", "\n").replace("\u{2029}", "\n")
 }
 
 fn Plan.apply(edit self, line: Line) {
