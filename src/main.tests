@@ -500,6 +500,34 @@ test "a warp behind a window needs no paper" with scenarios {
     """)
 }
 
+test "both pieces of a cell that a window splits get a dot" with scenarios {
+  text = """
+    wall 1200 1200
+    cell 400
+    window left 500 sill 200 width 200 height 800
+    swell at 600 600 radius 500 strength 50
+    paper 1200 1200 overlap 20
+    """
+  stdout = """
+    Wall: 1200 x 1200 mm, in 600 x 600 pixels
+    Cells: 9, from 286 to 626 mm wide, of which edges cut 3
+    Panels: 4, from A1 at the bottom left to B2, at zoom 2
+    Patterns: 1 of 1 sheet, on 1.440 m2 of paper
+
+    No warp was weakened.
+
+    Areas:
+      #14213d      0.791 m2 (197,628 pixels)
+      #f4ecd8      0.489 m2 (122,372 pixels)
+      openings     0.160 m2 (40,000 pixels)
+
+    """
+  with_plan(text, () => {
+    expect run_command("plan out") == CommandResult { stdout }
+    expect read_file("out/pattern-A1.svg")?.count("<circle ") == 6
+  })
+}
+
 // Runs a plan with this paper, and compares what's saved with the model.
 fn check_patterns(text: Str, paper: PaperLine, format: Format) {
   model = Papered.of(easing.ease(plan.parse(text)).plan, paper)
