@@ -8,7 +8,7 @@ import ./board { Paint }
 import ./helpers { attribute, next_column }
 import ./pattern_model { PaperLine, Papered }
 import ./plan { Plan }
-import ./samples { Sample, SamplePaper, Spiral }
+import ./samples { Sample, SamplePaper, Spiral, Split }
 import ./wall_model { Wall }
 
 // Runs a test's commands on a machine that has this text in the file "plan".
@@ -550,6 +550,10 @@ test "the saved patterns are the model's" (sample: Sample, paper: SamplePaper, f
 
 test "so are a spiral's patterns" (twisted: Spiral, paper: SamplePaper) with scenarios {
   check_patterns(twisted.text(), paper.line(twisted.pixel), :svg)
+}
+
+test "so are those of a cell that's in pieces" (split: Split, paper: SamplePaper) with scenarios {
+  check_patterns(split.text(), paper.line(1), :svg)
 }
 
 test "so are those of a wall that's partly plain, at the least and the most overlap"

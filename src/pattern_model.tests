@@ -277,18 +277,14 @@ fn is_near(point: Point, line: Line, limit: F64) -> Bool {
 }
 
 fn Papered.check_dots(self, sheet: Sheet, file: Str) {
-  margin = @wall.margin
-  var parts = Map<Cell, List<(Int, Int)>>(), dotted = List<Cell>()
-  for (x, y) in sheet.pixels() {
-    parts.get_or_insert(@cell_at(x, y), []).push((x + margin, y + margin))
-  }
-
+  var dotted = List<(Int, Int)>()
   dots = group(file, "dots")
   for dot in dots.split('<').filter(each => each.starts_with("circle ")) {
     center = @on_wall(sheet, number_in(dot, "cx"), number_in(dot, "cy"))
     radius = number_in(dot, "r") / F64(@wall.plan.pixel)
     expect 0.0 < radius < sheet.depth_of(center)
-    cell = @cell_at(center.x.to_int_clamped(), center.y.to_int_clamped())
+    spot = (center.x.to_int_clamped(), center.y.to_int_clamped())
+    cell = @cell_at(spot.0, spot.1)
     for (x, y) in sheet.pixels() {
       nearest = Point {
         x: center.x.clamp(F64(x), F64(x + 1)),
@@ -299,11 +295,34 @@ fn Papered.check_dots(self, sheet: Sheet, file: Str) {
       expect @paints[y][x] == :first and @cell_at(x, y) == cell
     }
 
-    dotted.push(cell)
+    dotted.push(spot)
   }
 
-  parts.retain((cell, spots) => (cell.column + cell.row) % 2 == 0 and not @wall.is_scrap(spots))
-  expect dotted.size == parts.size and Set.of(dotted) == Set.of(parts.keys())
+  for piece in @first_color_pieces(sheet) {
+    widest = wall_model.widest_brush(piece)
+    inside = dotted.filter(spot => piece.has(spot))
+    expect inside.size == if widest * @wall.plan.pixel >= @wall.plan.brush { 1 } else { 0 }
+    expect inside.all(((x, y)) => wall_model.has_room(piece, x, y, widest))
+  }
+}
+
+// Floods each piece from side to side, as far as its cell shows on the sheet.
+fn Papered.first_color_pieces(self, sheet: Sheet) -> List<Set<(Int, Int)>> {
+  var dry = Set.of(sheet.pixels().filter(((x, y)) => @paints[y][x] == :first))
+  var pieces = List<Set<(Int, Int)>>()
+  for start in sheet.pixels() {
+    var piece = Set<(Int, Int)>(), waiting: List<(Int, Int)> = [start]
+    while waiting.pop() is some((x, y)) {
+      if not dry.has((x, y)) or @cell_at(x, y) != @cell_at(start.0, start.1) { continue }
+      _ = dry.swap_remove((x, y))
+      piece.add((x, y))
+      waiting.extend([(x - 1, y), (x + 1, y), (x, y - 1), (x, y + 1)])
+    }
+
+    if not piece.is_empty() { pieces.push(piece) }
+  }
+
+  pieces
 }
 
 fn Papered.cell_at(self, x: Int, y: Int) -> Cell {

@@ -121,6 +121,26 @@ pub fn Spiral.text(self) -> Text {
   lines.join("\n")
 }
 
+type Corner = Int where 4 <= it <= 20
+type Gap = Int where -1 <= it <= 1
+type Bend = Int where -200 <= it <= 200
+
+// A Sample's cells seldom have room for the brush twice. This has one large cell, which a twist may
+// bend, and two windows across it. They overlap, meet at a corner, or leave a gap of one pixel.
+pub data Split { x: Corner, y: Corner, gap: Gap, degrees: Bend }
+
+pub fn Split.text(self) -> Text {
+  """
+    wall 26 26
+    pixel 1
+    brush 3
+    cell 24
+    window left 0 sill {@y - 2} width {@x} height 2
+    window left {@x + @gap} sill {@y + min(@gap, 0)} width {26 - @x - @gap} height 2
+    twist at 20 13 radius 16 degrees {@degrees}
+    """
+}
+
 type Overlap = Int where 20 <= it <= 90
 type Beyond = Int where 0 <= it <= 250
 

@@ -133,11 +133,11 @@ pub fn is_in_pieces(spots: [Spot]) -> Bool {
 }
 
 // Tries ever wider brushes at each of the pixels.
-fn widest_brush(spots: Set<Spot>) -> Int {
+pub fn widest_brush(spots: Set<Spot>) -> Int {
   2 * first_count(half => not spots.any(((x, y)) => has_room(spots, x, y, 2 * half + 1))) - 1
 }
 
-fn has_room(spots: Set<Spot>, x: Int, y: Int, diameter: Int) -> Bool {
+pub fn has_room(spots: Set<Spot>, x: Int, y: Int, diameter: Int) -> Bool {
   half = diameter / 2
   for dy in -half..=half {
     for dx in -half..=half {
