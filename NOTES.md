@@ -25,6 +25,8 @@
 11. Paper never changes the design, the easing or the panels.
 12. Where a kept warp and an ordinary one touch an offending cell, an ordinary one takes the blame.
 13. A plan with no offending cell gives the same mural with `keep` as without it.
+14. On a saved pattern, every piece of the first color that has room for the brush has exactly one
+    dot.
 
 ## Other rules
 - Diagonal neighbors have the same color and meet at a corner, which pixels may blur into a short
@@ -64,8 +66,8 @@
   side of it, and a pixel that's broken off a sharp tip gets a small loop.
 - A line that runs right along a sheet's edge may fall just off it. It's then on the next sheet, or
   else it's a plain one. The wall's edge gets no line.
-- A dot is 4 mm across, or 2 mm with `pixel 1`. It's where the cell's part on that sheet is widest,
-  so two sheets may dot one cell in different places.
+- A dot is 4 mm across, or 2 mm with `pixel 1`. Each sheet has its own pieces, so two sheets may
+  dot one cell in different places.
 - Crosses are at a sheet's corners, so two strips that meet there share one. A cross is up to 20 mm
   across, and smaller where the overlap is narrow, or a last sheet adds little to the one before.
 - The counts on the Patterns line have no commas, like those of cells and panels.

@@ -1,4 +1,4 @@
-// Places the dots that tell the muralist which cells to fill.
+// Places the dots that tell the muralist which shapes to fill.
 import ./picture { Picture }
 import ./plan { Plan }
 import ./rect { Rect }
@@ -16,17 +16,21 @@ pub spec fn Dot.is_safe(self, design: Picture, area: Rect) -> Bool {
   }
 }
 
-// Returns a dot for each cell of the first color whose part in this area has room for the brush.
+// Returns a dot for each piece of the first color that has room for the brush. An opening or the
+// area's edge may cut a cell into several pieces.
 pub fn in_area(plan: Plan, traced: Tracing, design: Picture, area: Rect) -> List<Dot> {
   claim every dot in result { dot.is_safe(design, area) }
 
   var dots = List<Dot>()
   for cell, part in survey.shown_in(plan, traced, area) {
-    if cell.paint() != :first or not part.fits_disc(plan.brush_radius()) { continue }
-    (x, y) = part.widest_spot()
-    dot = Dot { x, y }
-    if not dot.is_on_first_color(design, area) { panic("a brush covers three pixels each way") }
-    dots.push(dot)
+    if cell.paint() != :first { continue }
+    for piece in part.pieces() {
+      if not piece.fits_disc(plan.brush_radius()) { continue }
+      (x, y) = piece.widest_spot()
+      dot = Dot { x, y }
+      if not dot.is_on_first_color(design, area) { panic("a brush covers three pixels each way") }
+      dots.push(dot)
+    }
   }
 
   dots

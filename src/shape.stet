@@ -1,4 +1,5 @@
 // The pixels of one cell, and where a round brush fits among them.
+import graph { UnionFind }
 
 // The pixels of a row from `start` up to `end`.
 pub data Span { start: Int, end: Int }
@@ -16,6 +17,29 @@ pub fn Shape.add(edit self, y: Int, span: Span) {
   } else {
     @rows.push(Row { y, spans: [span] })
   }
+}
+
+// Returns the parts that are joined side to side. Pixels that meet at a corner aren't joined.
+pub fn Shape.pieces(self) -> List<Shape> {
+  spans = @rows.flat_map(row => row.spans.map(span => (row.y, span)))
+  var joined = UnionFind.new(), first_below = 0
+  for index, (y, span) in spans {
+    while (spans[first_below].0, spans[first_below].1.end) <= (y - 1, span.start) {
+      first_below += 1
+    }
+
+    for below in first_below..index {
+      if (spans[below].0, spans[below].1.start) >= (y - 1, span.end) { break }
+      _ = joined.union(below, index)
+    }
+  }
+
+  var pieces = Map<Size, Shape>()
+  for index, (y, span) in spans {
+    pieces.get_or_insert(joined.find(index), Shape {}).add(y, span)
+  }
+
+  pieces.values()
 }
 
 // Returns the diameter in pixels of the widest brush that fits. Only odd diameters are tried,

@@ -51,6 +51,16 @@ test "the widest spot is in the middle of a bar, and in the corner of an L" {
   expect shape_of(21, (x, y) => x < 6 or y < 6).widest_spot() == (3, 4)
 }
 
+test "a shape is in pieces across a gap or a corner, but not around a bend" {
+  expect shape_of(5, (x, _) => x != 1).pieces().map(piece => piece.area()) == [5, 15]
+  expect shape_of(5, (_, y) => y != 1).pieces().map(piece => piece.area()) == [5, 15]
+  expect shape_of(5, (x, y) => x == y or x == 4 - y).pieces().size == 9
+  for bend in [0, 2, 4] {
+    comb = shape_of(5, (x, y) => x % 2 == 0 or y == bend)
+    expect comb.pieces() == [comb]
+  }
+}
+
 type Coordinate = Int where 0 <= it < 13
 
 test "agrees with trying every brush everywhere" (holes: List<(Coordinate, Coordinate)>) {
