@@ -63,6 +63,14 @@ test "a kept warp that can be painted alone loses nothing to a decoration, befor
   expect strengths_of([decoration, kept])[1] == 70
 }
 
+test "nor to one that's more than a cell beyond the wall's edge" {
+  [twist, swell] = strengths_of([
+    "twist at 400 0 radius 500 degrees 200 keep",
+    "swell at 1005 125 radius 300 strength 60",
+  ]) else panic("there are two warps")
+  expect twist == 200 and 0 < swell < 60
+}
+
 test "a kept warp that folds by itself is eased as an ordinary one is" {
   expect strengths_of([
     "swell at 150 150 radius 140 strength 120 keep",
