@@ -5,7 +5,7 @@ import ./easing
 import ./flaws { Flaw }
 import ./picture
 import ./plan { Plan }
-import ./samples { Sample, Spiral }
+import ./samples { Overhang, Sample, Spiral }
 import ./survey
 import ./tracing
 import ./wall_model { Wall }
@@ -109,7 +109,7 @@ fn checked_blame(wall: Wall) -> List<Blamed> {
     expect deserves_blame(
       warp,
       offender.flaw,
-      open_to_blame(wall.plan, wall.steps_near(cells[cell])),
+      open_to_blame(wall.plan, wall.steps_near(cell, cells[cell])),
     )
     Blamed { warp, cell, flaw: offender.flaw }
   })
@@ -135,6 +135,10 @@ fn strain_by(warp: Int, flaw: Flaw, steps: [Step]) -> F64 {
 
 test "the model's offenders are found, and only warps that touch them are blamed" (sample: Sample) {
   _ = checked_blame(Wall.of(sample.plan()))
+}
+
+test "so they are where cells run far past the wall's edge" (overhang: Overhang) {
+  _ = checked_blame(Wall.of(overhang.plan()))
 }
 
 test "each warp ends where the rounds that blame it leave it, or at full strength" (

@@ -121,6 +121,49 @@ pub fn Spiral.text(self) -> Text {
   lines.join("\n")
 }
 
+type Side = left | right | bottom | top
+type Shear = Int where 60 <= it <= 300
+type Reach = Int where 4 <= it <= 16
+
+// A Sample's warps are all near the wall. Here a twist draws cells out past the wall's edge, and a
+// second warp is more than a cell beyond it.
+pub data Overhang {
+  side: Side,
+  degrees: Shear,
+  is_clockwise: Bool,
+  is_kept: Bool,
+  kind: AnyKind,
+  along: Percent,
+  radius: Reach,
+  strength: Percent,
+}
+
+pub fn Overhang.plan(self) -> Plan {
+  (along, away) = (@along * 12 / 100, 8 + @radius)
+  center = match @side {
+    :left => "{-away} {along}"
+    :right => "{12 + away} {along}"
+    :bottom => "{along} {-away}"
+    :top => "{along} {12 + away}"
+  }
+
+  rest = match @kind {
+    :swell | :pinch => "strength"
+    :ring => "width 2 strength"
+    :twist => "degrees"
+  }
+
+  degrees = if @is_clockwise { -@degrees } else { @degrees }
+  plan.parse("""
+    wall 12 12
+    pixel 1
+    brush 5
+    cell 6
+    twist at 6 -12 radius 40 degrees {degrees}{if @is_kept { " keep" } else { "" }}
+    {@kind.name} at {center} radius {@radius} {rest} {@strength}
+    """)
+}
+
 type Corner = Int where 4 <= it <= 20
 type Gap = Int where -1 <= it <= 1
 type Bend = Int where -200 <= it <= 200

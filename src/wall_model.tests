@@ -208,10 +208,13 @@ fn Wall.flaw_of(self, cell: Cell, spots: [Spot]) -> Flaw? {
   if @thin_area(cell, spots) > 10 * @plan.brush * @plan.brush { :thin } else { none }
 }
 
-// Returns what the warps do at the pixels in a cell and next to it, even past the margin.
-pub fn Wall.steps_near(self, spots: [Spot]) -> List<Step> {
-  var near = Set.of(spots)
-  for (x, y) in spots {
+// Returns what the warps do at the pixels in a cell and next to it, even past the margin. If it's
+// too narrow, that's all of the pixels that were measured for its width.
+pub fn Wall.steps_near(self, cell: Cell, spots: [Spot]) -> List<Step> {
+  is_narrow = @width_of(cell, spots) < @plan.brush
+  inside = if is_narrow { @whole_cell(cell, spots) } else { Set.of(spots) }
+  var near = copy inside
+  for (x, y) in inside {
     for (dx, dy) in around { near.add((x + dx, y + dy)) }
   }
 
