@@ -23,7 +23,8 @@
 9. A dot is never on the second color, a door or a window.
 10. A folder with a report has exactly the patterns that it counts, all from that design.
 11. Paper never changes the design, the easing or the panels.
-12. Where a kept warp and an ordinary one touch an offending cell, an ordinary one takes the blame.
+12. Where a kept warp and an ordinary one touch an offending cell, an ordinary one takes the blame,
+    also past the wall's edge.
 13. A plan with no offending cell gives the same mural with `keep` as without it.
 14. On a saved pattern, every piece of the first color that has room for the brush has exactly one
     dot.
@@ -38,6 +39,8 @@
 - An offending cell is blamed on one of the ordinary warps that touch it. If only kept ones do, it's
   blamed on one of those, since rules 2 and 7 outrank `keep`. A warp touches a cell if it reaches a
   pixel in or next to the part that's looked at, and one whose strength is 0 reaches none.
+- If a cell is too narrow, even one that's reported as folded, the blame looks at all that was
+  measured for its width, however far past the wall's edge.
 - Among those, the blame goes to one that folds the cell if there is one, or else to the one that
   squeezes it most. For a narrow or a thin cell that's over the whole cell, and otherwise at one spot.
 - A warp has only to touch the cell, and needn't be the cause. So twists of 400 and -400 degrees that

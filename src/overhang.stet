@@ -1,9 +1,12 @@
 // Follows a cell that reaches past the traced pixels, as one that's turned or stretched may.
 import ./shape { Row, Shape, Span }
 
-// Returns the width of `part` together with all the pixels that are joined to it, even diagonally.
-// A swell can make a cell many times the wall's size, so this stops at a width of `enough`.
-pub fn whole_width(part: Shape, enough: Int, has: fn(Int, Int) -> Bool) -> Int {
+// The pixels that were found of a cell, and how many across the widest brush in them is.
+pub data Followed { shape: Shape, width: Int }
+
+// Returns `part` together with all the pixels that are joined to it, even diagonally. A swell can
+// make a cell many times the wall's size, so this stops at a width of `enough`.
+pub fn follow(part: Shape, enough: Int, has: fn(Int, Int) -> Bool) -> Followed {
   var search = Search {}, next_look = 2 * part.rows.size
   for row in part.rows {
     for span in row.spans { search.waiting.push_back((row.y, span)) }
@@ -12,11 +15,12 @@ pub fn whole_width(part: Shape, enough: Int, has: fn(Int, Int) -> Bool) -> Int {
   while search.waiting.pop_front() is some((y, span)) {
     search.look_through(y, span, has)
     if search.span_count < next_look { continue }
-    if search.width() >= enough { return enough }
+    so_far = search.measure(enough)
+    if so_far.width == enough { return so_far }
     next_look = 2 * search.span_count
   }
 
-  min(search.width(), enough)
+  search.measure(enough)
 }
 
 // `found` has the spans of each row, in any order.
@@ -51,7 +55,8 @@ fn Search.add(edit self, y: Int, span: Span) {
   }
 }
 
-fn Search.width(self) -> Int {
+fn Search.measure(self, enough: Int) -> Followed {
   rows = @found.map((y, spans) => Row { y, spans: spans.sorted_by(span => span.start) })
-  Shape { rows: rows.sorted_by(row => row.y) }.width()
+  shape = Shape { rows: rows.sorted_by(row => row.y) }
+  Followed { width: min(shape.width(), enough), shape }
 }

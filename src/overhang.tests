@@ -7,9 +7,10 @@ fn is_in_kite(x: Int, y: Int) -> Bool {
 
 test "follows a thread in any direction, but doesn't jump a gap" {
   (across, up) = (each(1, -1), each(1, -1))
-  expect whole_width(one_pixel, 99, (x, y) => is_in_kite(across * x, up * y)) == 7
+  kite = follow(one_pixel, 99, (x, y) => is_in_kite(across * x, up * y))
+  expect kite.width == 7 and kite.shape.area() == 50 + 7 * 7
 }
 
 test "stops once it's wide enough, even if the cell never ends" {
-  expect whole_width(one_pixel, 21, (x, _) => x.abs() < 500) == 21
+  expect follow(one_pixel, 21, (x, _) => x.abs() < 500).width == 21
 }

@@ -10,7 +10,7 @@ import ./warps
 
 pub data Measured {
   cell: Cell,
-  shape: Shape,
+  shape: Shape,    // what was traced, or if it's too narrow, all that was measured for its width
   width: Int,      // the diameter of the widest brush that fits, in millimeters
   thin_area: Int,  // the square millimeters that show, and that the plan's brush can't reach
   is_cut: Bool,
@@ -58,13 +58,14 @@ pub fn measure(plan: Plan, traced: Tracing) -> List<Measured> {
 
   radius = plan.brush_radius()
   cells.parallel_each((_, edit each) => {
-    each.width = pixels_across(plan, traced.margin, each.cell, each.shape) * plan.pixel
-
     // A brush fits in a plain cell, so one that covers a pixel of the wall is within the margin.
     thin = shown_part(each.shape.thin_part(radius), paintable, traced.margin)
     each.thin_area = thin.area() * plan.pixel * plan.pixel
     each.is_scrap =
       each.is_cut and not shown_part(each.shape, paintable, traced.margin).fits_disc(radius)
+
+    // This comes last, since it may extend the shape beyond the rows of `paintable`.
+    each.measure_width(plan, traced.margin)
   })
 
   cells
@@ -98,16 +99,22 @@ pub fn shown_in(plan: Plan, traced: Tracing, area: Rect) -> Map<Cell, Shape> {
   parts
 }
 
-// `part` is what was traced of the cell. It may be only a tip, so if it's narrower than a plain
-// cell, any more of it that's past the margin counts too.
-fn pixels_across(plan: Plan, margin: Int, cell: Cell, part: Shape) -> Int {
-  width = part.width()
+// What was traced of the cell may be only a tip, so if it's narrower than a plain cell, any more of
+// it that's past the margin counts too.
+fn Measured.measure_width(edit self, plan: Plan, margin: Int) {
+  traced_width = @shape.width()
+  @width = traced_width * plan.pixel
   plain_width = (plan.cell / plan.pixel - 1) / 2 * 2 + 1
-  if width >= plain_width or not reaches_border(plan, margin, part) { return width }
-  overhang.whole_width(part, plain_width, (x, y) => {
+  if traced_width >= plain_width or not reaches_border(plan, margin, @shape) { return }
+  whole = overhang.follow(@shape, plain_width, (x, y) => {
     source = warps.trace_back(plan.warps, plan.center_of(x, y), (_, _) => {})
-    board.cell_at(source, plan.cell) == cell
+    board.cell_at(source, plan.cell) == @cell
   })
+
+  @width = whole.width * plan.pixel
+
+  // A warp can narrow the cell from anywhere in it, so the blame has to see all of it.
+  if @width < plan.brush { @shape = whole.shape }
 }
 
 fn reaches_border(plan: Plan, margin: Int, part: Shape) -> Bool {
