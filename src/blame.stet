@@ -35,8 +35,21 @@ pub spec fn may_blame(plan: Plan, warp: Int, shape: Shape) -> Bool {
 pub fn culprit(plan: Plan, offender: Offender) -> Size {
   claim may_blame(plan, result, offender.measured.shape)
 
+  // Weighing a warp at every pixel of a long cell is slow, and a lone one has no rival.
+  if plan.warps.size == 1 and reaches_left_side(plan, offender.measured.shape) { return 0 }
+
   most_responsible(strains_on(plan, offender.measured.shape), offender.flaw)
     else panic("a cell that no warp touches is a plain square, which can't offend")
+}
+
+fn reaches_left_side(plan: Plan, shape: Shape) -> Bool {
+  require plan.warps.size == 1
+
+  claim if result { touches(plan, 0, shape) }
+
+  shape.rows.any(row => row.spans.any(span => {
+    span.start < span.end and plan.warps[0].reaches(plan.center_of(span.start, row.y))
+  }))
 }
 
 fn most_responsible(strains: [Strain], flaw: Flaw) -> Size? {

@@ -26,6 +26,11 @@ test "a gentle warp isn't blamed for a harsh one that it overlaps, in either ord
   expect blamed([harsh, gentle]) == [0]
 }
 
+test "a lone warp is blamed, whether it covers a cell or is all inside one" {
+  lone = each("pinch at 250 250 radius 250 strength 90", "swell at 250 250 radius 20 strength 110")
+  expect blamed([lone]) == [0]
+}
+
 test "a fold is blamed on the warp that folds, though another squeezes harder" {
   expect blamed([
     "twist at 250 250 radius 30 degrees 600",

@@ -61,7 +61,7 @@ pub fn trace_back(warps: [Warp], point: Point, visit: fn(Size, Effect)) -> Point
 fn Warp.center(self) -> Point { Point { x: F64(@x), y: F64(@y) } }
 
 // Returns false if the warp leaves this point alone.
-fn Warp.reaches(self, point: Point) -> Bool {
+pub fn Warp.reaches(self, point: Point) -> Bool {
   radius = F64(@radius)
   (inner, outer) = match @kind {
     :ring(width) => (radius - F64(width) / 2.0, radius + F64(width) / 2.0)
