@@ -105,11 +105,24 @@ spec fn is_mix_of(plan: Plan, asked: Plan, draft: Plan) -> Bool {
   }
 }
 
-// Giving any one weakened warp all its strength back would make some cell offend.
-spec fn needs_each_change(plan: Plan, asked: Plan) -> Bool {
-  every index, warp in plan.warps {
-    if asked.warps.get(index) is some(full) and full != warp {
-      not offenders_in(Plan { ..plan, warps: plan.warps.with_item_at(index, full) }).is_empty()
+// A warp goes through this strength, if it starts at `from` and is weakened for long enough.
+spec fn is_step(strength: Int, from: Int) -> Bool {
+  claim if result { strength.abs() <= from.abs() }
+  decreases from.abs()
+
+  strength == from or (from != 0 and is_step(strength, from * 15 / 16))
+}
+
+spec fn with_strength(plan: Plan, index: Int, strength: Strength) -> Plan {
+  warp = plan.warps.get(index) else return plan
+  Plan { ..plan, warps: plan.warps.with_item_at(index, Warp { ..warp, strength }) }
+}
+
+// Some cell would offend at any stronger one of this warp's steps, with the others as they are.
+spec fn has_no_room(plan: Plan, index: Int, eased: Eased) -> Bool {
+  every step: Strength {
+    if is_step(step, eased.asked.strength) and step.abs() > eased.strength.abs() {
+      not offenders_in(with_strength(plan, index, step)).is_empty()
     }
   }
 }
@@ -130,7 +143,7 @@ pub fn ease(asked: Plan) -> Outcome {
       and is_mix_of(result.plan, asked, last)
   }
 
-  claim needs_each_change(result.plan, asked)
+  claim every index, eased in result.warps { has_no_room(result.plan, index, eased) }
 
   var outcome = inspect(asked, asked.warps.map(warp => Eased.new(warp)))
   prove outcome.plan == asked
@@ -194,7 +207,6 @@ fn with_one_restored(asked: Plan, outcome: Outcome) -> Outcome? {
 
   claim if result is some(stronger) { stronger.follows(asked) and stronger.offenders.is_empty() }
   claim if result is some(stronger) { is_mix_of(stronger.plan, asked, outcome.plan) }
-  claim if result is none { needs_each_change(outcome.plan, asked) }
 
   for index, eased in outcome.warps {
     if eased.reason is none { continue }

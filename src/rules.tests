@@ -5,7 +5,7 @@ import ./easing
 import ./flaws { Flaw }
 import ./picture
 import ./plan { Plan }
-import ./samples { Overhang, Sample, Spiral }
+import ./samples { Overhang, Rivals, Sample, Spiral }
 import ./survey
 import ./tracing
 import ./wall_model { Wall }
@@ -177,13 +177,44 @@ fn check_rounds(asked: Plan) {
   }
 }
 
-test "a warp stays weakened only if its full strength would spoil a cell" (sample: Sample) {
-  asked = sample.plan()
-  eased = easing.ease(asked).plan
-  for index, warp in asked.warps {
-    if eased.warps[index] == warp { continue }
-    var restored = copy eased
-    restored.warps[index] = warp
-    expect not Wall.of(restored).offenders().is_empty()
+test "no warp has room for a stronger step, and its reason is the next one's first offender" (
+  sample: Sample,
+) {
+  check_no_room(sample.plan())
+}
+
+test "nor has a spiral's" (spiral: Spiral) { check_no_room(spiral.plan()) }
+test "nor have warps that compete" (rivals: Rivals) { check_no_room(rivals.plan()) }
+
+fn check_no_room(asked: Plan) {
+  outcome = easing.ease(asked)
+  for index, eased in outcome.warps {
+    steps = steps_above(eased.strength, asked.warps[index].strength)
+    for step in steps { expect not wall_with(outcome.plan, index, step).is_sound() }
+    next = steps.last() else continue
+    reason = eased.reason else panic("a changed warp has a reason")
+    wall = wall_with(outcome.plan, index, next)
+    expect reason.strength == next
+    expect wall.offenders().entry_list().first() is some(first)
+      and reason.flaw == first.value
+      and wall.shown_at(reason.place) == first.key
   }
+}
+
+// Returns the strengths that a warp goes through on its way down to this one.
+fn steps_above(strength: Int, full: Int) -> List<Int> {
+  var steps = List<Int>(), step = full
+  while step != strength {
+    expect step != 0
+    steps.push(step)
+    step = step * 15 / 16
+  }
+
+  steps
+}
+
+fn wall_with(plan: Plan, index: Int, strength: Int) -> Wall {
+  var changed = copy plan
+  changed.warps[index].strength = strength
+  Wall.of(changed)
 }

@@ -121,6 +121,33 @@ pub fn Spiral.text(self) -> Text {
   lines.join("\n")
 }
 
+type Offset = Int where -4 <= it <= 4
+type Bulk = Int where 8 <= it <= 14
+type Force = Int where 30 <= it <= 130
+
+data Rival { kind: AnyKind, x: Offset, y: Offset, radius: Bulk, strength: Force, is_kept: Bool }
+
+// A Sample's warps seldom compete. These three overlap, and are about as strong as can be painted.
+pub data Rivals { warps: [Rival; 3] }
+
+pub fn Rivals.plan(self) -> Plan {
+  lines = @warps.map(warp => {
+    place = "at {10 + warp.x} {8 + warp.y} radius {warp.radius}"
+    ending = if warp.is_kept { " keep" } else { "" }
+    "{warp.kind.name} {place} {words_before_strength(warp.kind, 8)} {warp.strength}{ending}"
+  })
+
+  plan.parse("wall 20 16\npixel 1\nbrush 3\ncell 6\n{lines.join("\n")}")
+}
+
+fn words_before_strength(kind: AnyKind, ring_width: Int) -> Text {
+  match kind {
+    :swell | :pinch => "strength"
+    :ring => "width {ring_width} strength"
+    :twist => "degrees"
+  }
+}
+
 type Side = left | right | bottom | top
 type Shear = Int where 60 <= it <= 300
 type Reach = Int where 4 <= it <= 16
@@ -147,12 +174,7 @@ pub fn Overhang.plan(self) -> Plan {
     :top => "{along} {12 + away}"
   }
 
-  rest = match @kind {
-    :swell | :pinch => "strength"
-    :ring => "width 2 strength"
-    :twist => "degrees"
-  }
-
+  rest = words_before_strength(@kind, 2)
   degrees = if @is_clockwise { -@degrees } else { @degrees }
   plan.parse("""
     wall 12 12

@@ -185,6 +185,8 @@ pub fn Wall.offenders(self) -> Map<Cell, Flaw> {
   Map.of_pairs(@cells().filter_map((cell, spots) => (cell, try @flaw_of(cell, spots))))
 }
 
+pub fn Wall.is_sound(self) -> Bool { @cells().all((cell, spots) => @flaw_of(cell, spots) is none) }
+
 const around: [Spot; 8] = [(1, 0), (0, 1), (-1, 0), (0, -1), (1, 1), (1, -1), (-1, 1), (-1, -1)]
 
 fn Wall.flaw_of(self, cell: Cell, spots: [Spot]) -> Flaw? {
