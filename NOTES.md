@@ -1,10 +1,8 @@
 # Notes
 
 ## Open questions
-- Should an ordinary warp get part of its strength back? A kept warp that offends by itself, such as
-  a swell of 120%, is only weakened once no ordinary one touches the cell, which can take those down
-  to 0. They then get all their strength back, or none, since the ticket for `keep` leaves the return
-  to full strength as it was.
+- Should U+0085, a form feed or a vertical tab end a line of the plan? A few editors show them that
+  way. The ticket on line endings doesn't name them, so a comment still runs on past them.
 
 ## Rules that must always hold
 1. Cells that share a side have different colors.
@@ -28,6 +26,7 @@
 13. A plan with no offending cell gives the same mural with `keep` as without it.
 14. On a saved pattern, every piece of the first color that has room for the brush has exactly one
     dot.
+15. No weakened warp has room for a stronger one of its steps, with the others as they end.
 
 ## Other rules
 - Diagonal neighbors have the same color and meet at a corner, which pixels may blur into a short
@@ -47,11 +46,16 @@
   undo each other may both be weakened for a pinch that overlaps them.
 - The offending cell needn't be in the design as it was asked for. Easing one warp moves the cells of
   the others, and may spoil one that was sound. A warp that touches it then may be weakened.
-- A warp is weakened as a whole, a sixteenth at a time. It ends at the first step where nothing is
-  blamed on it, which may be less than the most that could be painted.
-- If a weakened warp can have its full strength back once the others are eased, it gets it, and
-  isn't reported. They're tried in the plan's order, whether or not they're kept.
-- The report gives each warp's whole change, and the cell that forced its last step.
+- A warp is weakened as a whole, a sixteenth at a time, and those are its steps. A strength between
+  two steps is never tried.
+- Once no cell offends, the first warp in the plan that can have its full strength back gets it,
+  whether or not it's kept, until none can.
+- Then each warp that's still weakened gets the strongest of its earlier steps at which no cell
+  offends, with the others as they stand, even if a step in between offends. Kept ones go first, and
+  otherwise it's in the plan's order. That goes round again until none gains.
+- The report gives each warp's whole change, and leaves out one that got everything back. Its reason
+  is what goes wrong when that warp alone is one step stronger in the final design. If several cells
+  then offend, it's the one whose first traced pixel comes first, going up by rows from the left.
 - A cell is measured as though the pattern went on behind each edge, so a fold in the hidden part
   of a cell that shows is eased too.
 - A cell that doesn't show at all never offends. One that does is looked at up to one plain cell's

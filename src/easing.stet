@@ -1,4 +1,4 @@
-// Weakens warps, a step at a time, until no cell offends.
+// Weakens warps, a step at a time, until no cell offends, and then gives back what fits.
 import parallel
 import ./blame
 import ./board { Point }
@@ -8,10 +8,10 @@ import ./survey { Measured }
 import ./tracing { Tracing }
 import ./warps { Strength, Warp }
 
-// An offending cell that a warp is blamed for. `warp` is its index in the plan.
-data Complaint { warp: Size, flaw: Flaw, place: Point }
+// The first offending cell of a plan.
+data Fault { flaw: Flaw, place: Point }
 
-// Why a warp last had to be weakened, and how strong it was then.
+// What went wrong when a warp was last tried one step stronger, at this strength.
 pub data Reason { strength: Strength, flaw: Flaw, place: Point }
 
 // A warp as it was asked for, and as it is now.
@@ -31,13 +31,14 @@ pub fn Eased.warp(self) -> Warp { Warp { ..@asked, strength: @strength } }
 
 // Each step takes off a sixteenth. A bisection would be quicker, but flaws come and go as a warp
 // weakens, so it could pass over the strong end of what can be painted.
-fn Eased.weaken(edit self, complaint: Complaint) {
+fn Eased.weaken(edit self, fault: Fault) {
   require @strength != 0
 
   claim @asked == old @asked
   claim @strength.abs() < (old @strength).abs()
+  claim @strength == old @strength * 15 / 16
 
-  @reason = Reason { strength: @strength, flaw: complaint.flaw, place: complaint.place }
+  @reason = Reason { strength: @strength, flaw: fault.flaw, place: fault.place }
   step = @strength.abs().ceil_div(16)
   @strength += if @strength > 0 { -step } else { step }
 }
@@ -98,11 +99,9 @@ spec fn Drafts.lead(self, from: Plan, to: Plan) -> Bool {
     and every at in 1..@plans.size { is_fair_round(@plans[at - 1], @plans[at]) }
 }
 
-// Each warp is as it was asked for, or as the draft has it.
-spec fn is_mix_of(plan: Plan, asked: Plan, draft: Plan) -> Bool {
-  every index, warp in plan.warps {
-    warp == asked.warps.get(index) or warp == draft.warps.get(index)
-  }
+spec fn is_as_strong_as(plan: Plan, draft: Plan) -> Bool {
+  plan.warps.size == draft.warps.size
+    and every index, warp in plan.warps { warp.strength.abs() >= draft.warps[index].strength.abs() }
 }
 
 // A warp goes through this strength, if it starts at `from` and is weakened for long enough.
@@ -140,51 +139,78 @@ pub fn ease(asked: Plan) -> Outcome {
   claim any drafts: Drafts {
     drafts.plans.last() is some(last)
       and drafts.lead(asked, last)
-      and is_mix_of(result.plan, asked, last)
+      and is_as_strong_as(result.plan, last)
   }
 
   claim every index, eased in result.warps { has_no_room(result.plan, index, eased) }
 
-  var outcome = inspect(asked, asked.warps.map(warp => Eased.new(warp)))
+  var trials = Trials {}, outcome = inspect(asked, asked.warps.map(warp => Eased.new(warp)))
   prove outcome.plan == asked
   spec var drafts = Drafts { plans: [asked] }
-  while not outcome.offenders.is_empty() {
+  while trials.record(outcome) is some(fault) {
     invariant outcome.follows(asked)
     invariant drafts.lead(asked, outcome.plan)
     invariant if offenders_in(asked).is_empty() { outcome.plan == asked }
 
-    outcome = after_a_round(asked, outcome)
+    outcome = after_a_round(asked, outcome, fault)
     spec drafts = Drafts { plans: drafts.plans + [outcome.plan] }
   }
 
   spec weakest = outcome.plan
-  while with_one_restored(asked, outcome) is some(stronger) {
+  while with_one_restored(asked, outcome, edit trials) is some(stronger) {
     invariant outcome.follows(asked) and outcome.offenders.is_empty()
-    invariant is_mix_of(outcome.plan, asked, weakest)
+    invariant is_as_strong_as(outcome.plan, weakest)
 
     outcome = stronger
+  }
+
+  // In the last pass no strength changes, so each reason that it leaves is about the final design.
+  loop {
+    invariant outcome.follows(asked) and outcome.offenders.is_empty()
+    invariant is_as_strong_as(outcome.plan, weakest)
+
+    kept_gained = regain_each(asked, edit outcome, edit trials, is_kept: true)
+    ordinary_gained = regain_each(asked, edit outcome, edit trials, is_kept: false)
+    if not kept_gained and not ordinary_gained { break }
   }
 
   prove drafts.lead(asked, weakest)
   outcome
 }
 
-fn after_a_round(asked: Plan, outcome: Outcome) -> Outcome {
+// A warp takes one step in a round, however many cells it's blamed for.
+fn after_a_round(asked: Plan, outcome: Outcome, fault: Fault) -> Outcome {
   proved require outcome.follows(asked)
 
   claim result.follows(asked)
   claim is_fair_round(outcome.plan, result.plan)
 
-  complaints = parallel.map(outcome.offenders, each => complain(outcome.plan, each))
-  prove every complaint in complaints { may_be_blamed(outcome.plan, complaint.warp) }
+  blamed = parallel.map(outcome.offenders, each => blame.culprit(outcome.plan, each))
+  prove every warp in blamed { may_be_blamed(outcome.plan, warp) }
   var eased = copy outcome.warps
-  weaken_blamed(edit eased, complaints)
+  weaken_blamed(edit eased, blamed, fault)
   inspect(asked, eased)
+}
+
+fn weaken_blamed(edit warps: [Eased], blamed: [Size], fault: Fault) {
+  claim every index, eased in warps {
+    eased.asked == (old warps)[index].asked
+      and eased.strength.abs() <= (old warps)[index].strength.abs()
+      and (eased.strength != (old warps)[index].strength) == blamed.any(warp => warp == index)
+  }
+
+  for index in 0..warps.size {
+    if blamed.has(index) { warps[index].weaken(fault) }
+  }
 }
 
 spec fn are_from(warps: [Eased], asked: Plan) -> Bool {
   warps.size == asked.warps.size
     and every index, eased in warps { eased.asked == asked.warps[index] }
+}
+
+fn plan_with(asked: Plan, warps: [Eased]) -> Plan {
+  Plan { ..asked, warps: warps.map(each => each.warp()) }
 }
 
 fn inspect(asked: Plan, warps: [Eased]) -> Outcome {
@@ -193,56 +219,101 @@ fn inspect(asked: Plan, warps: [Eased]) -> Outcome {
   claim result.follows(asked)
   claim identical(result.warps, warps)
 
-  plan = Plan { ..asked, warps: warps.map(each => each.warp()) }
+  plan = plan_with(asked, warps)
   traced = tracing.trace(plan)
   cells = survey.measure(plan, traced)
   offenders = flaws.find(plan, traced, cells)
   Outcome { plan, warps, traced, cells, offenders }
 }
 
+// The plans that were found to offend. Inspecting one takes most of the time, so it's only done
+// once, and a lone warp's earlier steps cost nothing to try again.
+type Trials { faults: Map<Plan, Fault> = Map() }
+  claim every plan, fault in @faults { is_first_fault(plan, fault.flaw, fault.place) }
+
+spec fn is_first_fault(plan: Plan, flaw: Flaw, place: Point) -> Bool {
+  offenders_in(plan).first() is some(first)
+    and flaw == first.flaw
+    and identical(place, first.measured.place(plan))
+}
+
+// Returns none if no cell offends.
+fn Trials.record(edit self, outcome: Outcome) -> Fault? {
+  proved require identical(outcome.offenders, offenders_in(outcome.plan))
+
+  claim (result is none) == outcome.offenders.is_empty()
+  claim if result is some(fault) { is_first_fault(outcome.plan, fault.flaw, fault.place) }
+
+  first = try outcome.offenders.first()
+  fault = Fault { flaw: first.flaw, place: first.measured.place(outcome.plan) }
+  @faults[outcome.plan] = fault
+  fault
+}
+
+type Verdict = sound(Outcome) | spoiled(Fault)
+
+// Tries the design with one warp changed.
+fn Trials.attempt(edit self, asked: Plan, outcome: Outcome, index: Size, eased: Eased) -> Verdict {
+  proved require outcome.follows(asked) and asked.warps.get(index) == eased.asked
+
+  spec tried = with_strength(outcome.plan, index, eased.strength)
+  claim match result {
+    :sound(next) => next.follows(asked) and next.offenders.is_empty() and next.plan == tried
+    :spoiled(fault) => is_first_fault(tried, fault.flaw, fault.place)
+  }
+
+  var warps = copy outcome.warps
+  warps[index] = eased
+  prove plan_with(asked, warps) == tried
+  if @faults.get(plan_with(asked, warps)) is some(fault) { return :spoiled(fault) }
+  next = inspect(asked, warps)
+  if @record(next) is some(fault) { :spoiled(fault) } else { :sound(next) }
+}
+
 // A warp may have been blamed only while another was still too strong. This finds one that can have
 // all its strength back.
-fn with_one_restored(asked: Plan, outcome: Outcome) -> Outcome? {
+fn with_one_restored(asked: Plan, outcome: Outcome, edit trials: Trials) -> Outcome? {
   proved require outcome.follows(asked)
 
   claim if result is some(stronger) { stronger.follows(asked) and stronger.offenders.is_empty() }
-  claim if result is some(stronger) { is_mix_of(stronger.plan, asked, outcome.plan) }
+  claim if result is some(stronger) { is_as_strong_as(stronger.plan, outcome.plan) }
 
   for index, eased in outcome.warps {
     if eased.reason is none { continue }
-    var restored = copy outcome.warps
-    restored[index] = Eased.new(eased.asked)
-    stronger = inspect(asked, restored)
-    prove stronger.plan
-      == Plan { ..outcome.plan, warps: outcome.plan.warps.with_item_at(index, asked.warps[index]) }
-    if stronger.offenders.is_empty() { return stronger }
+    if trials.attempt(asked, outcome, index, Eased.new(eased.asked)) is :sound(stronger) {
+      return stronger
+    }
   }
 
   none
 }
 
-fn complain(plan: Plan, offender: Offender) -> Complaint {
-  claim blame.may_blame(plan, result.warp, offender.measured.shape)
-
-  Complaint {
-    warp: blame.culprit(plan, offender),
-    flaw: offender.flaw,
-    place: offender.measured.place(plan),
-  }
-}
-
-// A warp takes one step in a round, however many cells it's blamed for.
-fn weaken_blamed(edit warps: [Eased], complaints: [Complaint]) {
-  claim every index, eased in warps {
-    eased.asked == (old warps)[index].asked
-      and eased.strength.abs() <= (old warps)[index].strength.abs()
-      and (eased.strength != (old warps)[index].strength)
-        == complaints.any(complaint => complaint.warp == index)
-  }
-
-  for index in 0..warps.size {
-    if complaints.first_where(each => each.warp == index) is some(complaint) {
-      warps[index].weaken(complaint)
+// Goes through the kept warps or the ordinary ones, and returns true if any gained strength.
+fn regain_each(asked: Plan, edit outcome: Outcome, edit trials: Trials, is_kept: Bool) -> Bool {
+  var has_gained = false
+  for index, warp in asked.warps {
+    if warp.is_kept == is_kept and regain(asked, edit outcome, edit trials, index) {
+      has_gained = true
     }
   }
+
+  has_gained
+}
+
+// Weakens one warp again from its full strength, with the others as they stand, and stops at the
+// first step that fits. Returns true if that's stronger than it was.
+fn regain(asked: Plan, edit outcome: Outcome, edit trials: Trials, index: Size) -> Bool {
+  var eased = Eased.new(asked.warps[index])
+  while eased.strength != outcome.warps[index].strength {
+    match take trials.attempt(asked, outcome, index, eased) {
+      :sound(stronger) => {
+        outcome = stronger
+        return true
+      }
+      :spoiled(fault) => eased.weaken(fault)
+    }
+  }
+
+  outcome.warps[index] = eased
+  false
 }

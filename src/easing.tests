@@ -78,10 +78,10 @@ test "a kept warp that folds by itself is eased as an ordinary one is" {
   ]) == [98, 60]
 }
 
-test "a warp that gave way in vain gets all its strength back, or none" {
+test "a warp that gave way in vain gets back as much of its strength as fits" {
   kept = "swell at 150 150 radius 140 strength 120 keep"
   expect strengths_of([kept, "twist at 150 150 radius 140 degrees 10"]) == [98, 10]
-  expect strengths_of([kept, "twist at 150 150 radius 140 degrees 900"]) == [98, 0]
+  expect strengths_of([kept, "twist at 150 150 radius 140 degrees 900"]) == [98, 693]
 }
 
 test "a warp that only takes pixels from a cell is still eased" {

@@ -94,11 +94,9 @@ test "turning the whole board leaves each cell as wide as it was" (sample: Sampl
   }
 }
 
-data Blamed { warp: Int, cell: Cell, flaw: Flaw }
-
 // Returns the program's blame for one round, after checking it against the model. The model can't
 // choose for itself, since rounding decides between two warps that squeeze a cell equally.
-fn checked_blame(wall: Wall) -> List<Blamed> {
+fn checked_blame(wall: Wall) -> List<Size> {
   traced = tracing.trace(wall.plan)
   offenders = flaws.find(wall.plan, traced, survey.measure(wall.plan, traced))
   expect Map.of(offenders, each => (each.measured.cell, each.flaw)) == wall.offenders()
@@ -111,7 +109,7 @@ fn checked_blame(wall: Wall) -> List<Blamed> {
       offender.flaw,
       open_to_blame(wall.plan, wall.steps_near(cell, cells[cell])),
     )
-    Blamed { warp, cell, flaw: offender.flaw }
+    warp
   })
 }
 
@@ -141,40 +139,47 @@ test "so they are where cells run far past the wall's edge" (overhang: Overhang)
   _ = checked_blame(Wall.of(overhang.plan()))
 }
 
-test "each warp ends where the rounds that blame it leave it, or at full strength" (
-  sample: Sample,
-) {
+test "each warp is weakened in the rounds that blame it, and gets back what fits" (sample: Sample) {
   check_rounds(sample.plan())
 }
 
-test "so do the warps of a spiral" (spiral: Spiral) { check_rounds(spiral.plan()) }
+test "so are the warps of a spiral" (spiral: Spiral) { check_rounds(spiral.plan()) }
+test "so are warps that compete" (rivals: Rivals) { check_rounds(rivals.plan()) }
 
 // Easing one warp moves the cells of the others, so a warp may come to touch an offender only in a
 // later round.
 fn check_rounds(asked: Plan) {
-  var wall = Wall.of(asked), last_blamed = Map<Int, (Wall, List<Blamed>)>()
+  var eased = copy asked
   loop {
-    blamed = checked_blame(wall)
+    blamed = Set.of(checked_blame(Wall.of(eased)))
     if blamed.is_empty() { break }
-    var weaker = copy wall.plan
-    for warp, cells in blamed.group_by(each => each.warp) {
-      last_blamed[warp] = (wall, cells)
-      strength = weaker.warps[warp].strength
-      weaker.warps[warp].strength = strength * 15 / 16
+    for warp in blamed {
+      eased.warps[warp].strength = eased.warps[warp].strength * 15 / 16
+    }
+  }
+
+  indexes = List.filled_by(asked.warps.size, index => index)
+  loop {
+    index = indexes.first_where(each => {
+      full = asked.warps[each].strength
+      eased.warps[each].strength != full and wall_with(eased, each, full).is_sound()
+    }) else break
+
+    eased.warps[index] = asked.warps[index]
+  }
+
+  loop {
+    before = copy eased
+    for index in indexes.sorted_by(each => not asked.warps[each].is_kept) {
+      steps = steps_above(eased.warps[index].strength, asked.warps[index].strength)
+      best = steps.first_where(step => wall_with(eased, index, step).is_sound()) else continue
+      eased.warps[index].strength = best
     }
 
-    wall = Wall.of(weaker)
+    if eased == before { break }
   }
 
-  outcome = easing.ease(asked)
-  for index, warp in outcome.plan.warps {
-    if warp == asked.warps[index] { continue }
-    expect warp == wall.plan.warps[index]
-    reason = outcome.warps[index].reason else panic("a changed warp has a reason")
-    (then, cells) = last_blamed[index]
-    expect reason.strength == then.plan.warps[index].strength
-    expect cells.any(each => each.flaw == reason.flaw and then.shown_at(reason.place) == each.cell)
-  }
+  expect easing.ease(asked).plan == eased
 }
 
 test "no warp has room for a stronger step, and its reason is the next one's first offender" (

@@ -82,6 +82,6 @@ expect_line 'Weakened 3 of 3 warps'
 # So they do if the twist is kept, though the others give way to it altogether first.
 sed '/^twist/s/$/ keep/' plan > kept
 "$PROGRAM" kept extreme > printed
-expect_line 'swell from 10000% to 0%'
-expect_line 'pinch from 10000% to 0%'
-expect_line 'twist from -10000 degrees to -176 degrees'
+expect_line 'swell from 10000% to 118%'
+expect_line 'pinch from 10000% to 176%'
+expect_line 'twist from -10000 degrees to -201 degrees'
