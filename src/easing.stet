@@ -20,6 +20,7 @@ pub type Eased {
   pub readonly strength: Strength,
   pub readonly reason: Reason?,
 }
+  claim is_step(@strength, @asked.strength)
   // It's never strengthened or reversed.
   claim 0 <= @strength <= @asked.strength or @asked.strength <= @strength <= 0
   // It has a reason on record exactly if it was changed.
@@ -37,7 +38,9 @@ fn Eased.weaken(edit self, fault: Fault) {
   claim @asked == old @asked
   claim @strength.abs() < (old @strength).abs()
   claim @strength == old @strength * 15 / 16
+  claim identical(@reason, Reason { strength: old @strength, flaw: fault.flaw, place: fault.place })
 
+  proof next_is_step(@strength, @asked.strength)
   @reason = Reason { strength: @strength, flaw: fault.flaw, place: fault.place }
   step = @strength.abs().ceil_div(16)
   @strength += if @strength > 0 { -step } else { step }
@@ -112,6 +115,15 @@ spec fn is_step(strength: Int, from: Int) -> Bool {
   strength == from or (from != 0 and is_step(strength, from * 15 / 16))
 }
 
+proof fn next_is_step(strength: Int, from: Int) {
+  require is_step(strength, from)
+
+  claim is_step(strength * 15 / 16, from)
+  decreases from.abs()
+
+  if strength != from { next_is_step(strength, from * 15 / 16) }
+}
+
 spec fn with_strength(plan: Plan, index: Int, strength: Strength) -> Plan {
   warp = plan.warps.get(index) else return plan
   Plan { ..plan, warps: plan.warps.with_item_at(index, Warp { ..warp, strength }) }
@@ -123,6 +135,21 @@ spec fn has_no_room(plan: Plan, index: Int, eased: Eased) -> Bool {
     if is_step(step, eased.asked.strength) and step.abs() > eased.strength.abs() {
       not offenders_in(with_strength(plan, index, step)).is_empty()
     }
+  }
+}
+
+// Its reason is the first cell that offends when it alone is one step stronger.
+spec fn is_explained(plan: Plan, index: Int, eased: Eased) -> Bool {
+  if eased.reason is some(reason) {
+    is_step(reason.strength, eased.asked.strength)
+      and reason.strength * 15 / 16 == eased.strength
+      and is_first_fault(with_strength(plan, index, reason.strength), reason.flaw, reason.place)
+  }
+}
+
+spec fn Outcome.is_settled(self, index: Int) -> Bool {
+  if @warps.get(index) is some(eased) {
+    has_no_room(@plan, index, eased) and is_explained(@plan, index, eased)
   }
 }
 
@@ -143,6 +170,7 @@ pub fn ease(asked: Plan) -> Outcome {
   }
 
   claim every index, eased in result.warps { has_no_room(result.plan, index, eased) }
+  claim every index, eased in result.warps { is_explained(result.plan, index, eased) }
 
   var trials = Trials {}, outcome = inspect(asked, asked.warps.map(warp => Eased.new(warp)))
   prove outcome.plan == asked
@@ -164,14 +192,9 @@ pub fn ease(asked: Plan) -> Outcome {
     outcome = stronger
   }
 
-  // In the last pass no strength changes, so each reason that it leaves is about the final design.
-  loop {
-    invariant outcome.follows(asked) and outcome.offenders.is_empty()
-    invariant is_as_strong_as(outcome.plan, weakest)
-
-    kept_gained = regain_each(asked, edit outcome, edit trials, is_kept: true)
-    ordinary_gained = regain_each(asked, edit outcome, edit trials, is_kept: false)
-    if not kept_gained and not ordinary_gained { break }
+  regain_all(asked, edit outcome, edit trials)
+  prove if weakest == asked {
+    every index, warp in outcome.plan.warps { warp == asked.warps[index] }
   }
 
   prove drafts.lead(asked, weakest)
@@ -288,10 +311,54 @@ fn with_one_restored(asked: Plan, outcome: Outcome, edit trials: Trials) -> Outc
   none
 }
 
+// In the last pass no strength changes, so each reason that it leaves is about the final design.
+fn regain_all(asked: Plan, edit outcome: Outcome, edit trials: Trials) {
+  proved require outcome.follows(asked) and outcome.offenders.is_empty()
+
+  claim outcome.follows(asked) and outcome.offenders.is_empty()
+  claim is_as_strong_as(outcome.plan, old outcome.plan)
+  claim every index, _ in asked.warps { outcome.is_settled(index) }
+
+  loop {
+    invariant outcome.follows(asked) and outcome.offenders.is_empty()
+    invariant is_as_strong_as(outcome.plan, old outcome.plan)
+
+    kept_gained = regain_each(asked, edit outcome, edit trials, is_kept: true)
+    ordinary_gained = regain_each(asked, edit outcome, edit trials, is_kept: false)
+    if not kept_gained and not ordinary_gained { return }
+  }
+}
+
 // Goes through the kept warps or the ordinary ones, and returns true if any gained strength.
 fn regain_each(asked: Plan, edit outcome: Outcome, edit trials: Trials, is_kept: Bool) -> Bool {
+  proved require outcome.follows(asked) and outcome.offenders.is_empty()
+
+  claim outcome.follows(asked) and outcome.offenders.is_empty()
+  claim is_as_strong_as(outcome.plan, old outcome.plan)
+  claim if not result {
+    outcome.plan == old outcome.plan and every index, warp in asked.warps {
+      if warp.is_kept == is_kept {
+        outcome.is_settled(index)
+      } else {
+        identical(outcome.warps[index], (old outcome.warps)[index])
+      }
+    }
+  }
+
   var has_gained = false
   for index, warp in asked.warps {
+    invariant outcome.follows(asked) and outcome.offenders.is_empty()
+    invariant is_as_strong_as(outcome.plan, old outcome.plan)
+    invariant if not has_gained {
+      outcome.plan == old outcome.plan and every at, each in asked.warps {
+        if at < index and each.is_kept == is_kept {
+          outcome.is_settled(at)
+        } else {
+          identical(outcome.warps[at], (old outcome.warps)[at])
+        }
+      }
+    }
+
     if warp.is_kept == is_kept and regain(asked, edit outcome, edit trials, index) {
       has_gained = true
     }
@@ -303,8 +370,30 @@ fn regain_each(asked: Plan, edit outcome: Outcome, edit trials: Trials, is_kept:
 // Weakens one warp again from its full strength, with the others as they stand, and stops at the
 // first step that fits. Returns true if that's stronger than it was.
 fn regain(asked: Plan, edit outcome: Outcome, edit trials: Trials, index: Size) -> Bool {
+  proved require outcome.follows(asked) and outcome.offenders.is_empty()
+  proved require index < asked.warps.size
+
+  claim outcome.follows(asked) and outcome.offenders.is_empty()
+  claim is_as_strong_as(outcome.plan, old outcome.plan)
+  claim if not result {
+    outcome.plan == old outcome.plan
+      and outcome.is_settled(index)
+      and every at, each in outcome.warps {
+        at == index or identical(each, (old outcome.warps)[at])
+      }
+  }
+
   var eased = Eased.new(asked.warps[index])
   while eased.strength != outcome.warps[index].strength {
+    invariant identical(outcome, old outcome) and eased.asked == asked.warps[index]
+    invariant is_step(outcome.warps[index].strength, eased.strength)
+    invariant is_explained(outcome.plan, index, eased)
+    invariant every step: Strength {
+      if is_step(step, eased.asked.strength) and not is_step(step, eased.strength) {
+        not offenders_in(with_strength(outcome.plan, index, step)).is_empty()
+      }
+    }
+
     match take trials.attempt(asked, outcome, index, eased) {
       :sound(stronger) => {
         outcome = stronger
