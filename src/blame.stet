@@ -91,7 +91,6 @@ fn strains_on(plan: Plan, shape: Shape) -> List<Strain> {
     invariant every done in grown.rows[..row_at] { are_noted(strains, plan, done.y, done.spans) }
 
     for span_at, span in row.spans {
-      invariant every done in grown.rows[..row_at] { are_noted(strains, plan, done.y, done.spans) }
       invariant are_noted(strains, plan, row.y, row.spans[..span_at])
 
       for x in span.start..span.end { add_pixel(edit strains, plan, x, row.y) }

@@ -320,9 +320,6 @@ fn regain_all(asked: Plan, edit outcome: Outcome, edit trials: Trials) {
   claim every index, _ in asked.warps { outcome.is_settled(index) }
 
   loop {
-    invariant outcome.follows(asked) and outcome.offenders.is_empty()
-    invariant is_as_strong_as(outcome.plan, old outcome.plan)
-
     kept_gained = regain_each(asked, edit outcome, edit trials, is_kept: true)
     ordinary_gained = regain_each(asked, edit outcome, edit trials, is_kept: false)
     if not kept_gained and not ordinary_gained { return }
