@@ -1004,6 +1004,7 @@ fn on_large_paper() -> Text {
 }
 
 test "two runs into one folder leave one set of patterns" with scenarios {
+  set_time_limit(120s)
   with_plan(on_small_paper(), () => {
     write_file("other", on_large_paper())
     check_concurrent("plan out", "other out")
