@@ -1,21 +1,26 @@
 // These tests run the real main on a simulated machine.
-import sim
-import server/scenarios {
-  CommandResult, check_concurrent, read_file, read_file_bytes, run_command, write_file,
-}
-import ./board { Paint }
-import ./command/saved {
-  Pixels, color_of, enlarged, read_picture, read_ppm, read_svg, reassembled, saved_patterns,
-  whole_number,
-}
+import server/scenarios { CommandResult, read_file, read_file_bytes, run_command, write_file }
+import ./command/saved { color_of, read_picture, read_svg, saved_patterns }
 import ./pattern_model { PaperLine, Papered }
-import ./plan { Plan }
+import ./plan
 import ./samples { Sample, SamplePaper, Spiral, Split }
-import ./wall_model { Wall }
 
 // Runs a test's commands on a machine that has this text in the file "plan".
-fn with_plan(text: Str, scene: fn()) {
+pub fn with_plan(text: Str, scene: fn()) {
   scenarios.run(main, autostart: false, files: [("plan", text)], scene)
+}
+
+// It has a window and a twist, and is quick to draw.
+pub fn small_mural(panel_size: Str, zoom: Int) -> Text {
+  """
+    wall 61 45
+    cell 12
+    brush 6
+    panel {panel_size}
+    zoom {zoom}
+    window left 40 sill 20 width 12 height 14
+    twist at 25 20 radius 22 degrees 50
+    """
 }
 
 test "saves the design, and prints the area of each color" with scenarios {
@@ -137,162 +142,6 @@ test "the report counts the scraps that edges leave" with scenarios {
     printed = run_command("plan out").stdout
     expect printed.lines().has("Cells: {cells} too small for the brush")
     expect printed.lines().has("No warp was weakened.")
-  })
-}
-
-fn small_mural(panel_size: Str, zoom: Int) -> Text {
-  """
-    wall 61 45
-    cell 12
-    brush 6
-    panel {panel_size}
-    zoom {zoom}
-    window left 40 sill 20 width 12 height 14
-    twist at 25 20 radius 22 degrees 50
-    """
-}
-
-test "the saved panels fit back together into the saved design" with scenarios {
-  zoom = each(1, 3)
-  with_plan(small_mural(each("20 22", "17 9", "60 2", "500 500"), zoom), () => {
-    expect run_command("plan out --format ppm").exit_code == 0
-    design = read_ppm("out/design.ppm") else panic("there's no design")
-    expect reassembled(name => read_ppm("out/panel-{name}.ppm")) == enlarged(design, zoom)
-
-    expect run_command("plan sheets").exit_code == 0
-    expect read_svg("sheets/design.svg") == design
-    expect reassembled(name => read_svg("sheets/panel-{name}.svg")) == design
-  })
-}
-
-test "every panel that the report counts is saved, however many there are" with scenarios {
-  set_time_limit(120s)
-  format = each(Format.all)
-  (text, count, last) = each(
-    ("wall 270 330\npanel 10 10", 891, "AA33"),
-
-    // Small, twisted cells make a panel differ from its neighbors.
-    (
-      "wall 270 330\npanel 10 10\ncell 14\nbrush 6\ntwist at 135 165 radius 300 degrees 30",
-      891,
-      "AA33",
-    ),
-    ("wall 2816 4\npanel 4 4\ncell 6\nbrush 6", 704, "AAB1"),
-    ("wall 4 4004\npanel 4 4\ncell 6\nbrush 6", 1001, "A1001"),
-  )
-  with_plan(text, () => {
-    printed = run_command("plan out --format {format.name}").stdout
-    expect printed.lines().has("Panels: {count}, from A1 at the bottom left to {last}, at zoom 2")
-    expect_panels(format, read_picture("design", format) else panic("there's no design"))
-    expect read_picture("panel-{last}", format) is not none
-  })
-}
-
-// An SVG is read in its own units, and a PPM has the default zoom.
-fn expect_panels(format: Format, design: Pixels) {
-  expect reassembled(name => read_picture("panel-{name}", format))
-    == enlarged(design, if format == :ppm { 2 } else { 1 })
-}
-
-test "each saved SVG frames its whole picture, and a panel is an enlarged sheet" with scenarios {
-  with_plan("wall 200 100\npanel 100 60\nzoom 3", () => {
-    expect run_command("plan out").exit_code == 0
-    for (name, part) in [
-      ("design", `width="100" height="50" viewBox="0 0 100 50"`),
-      ("key", `width="100" height="50" viewBox="0 0 100 50"`),
-      ("key", ">B2</text>"),
-      ("panel-B2", `width="180" height="90" viewBox="0 0 60 30"`),
-      ("panel-B2", `transform="translate(5 5)"`),
-      ("panel-B2", "100 to 200 mm from the left, 60 to 100 mm up"),
-    ] {
-      expect read_file("out/{name}.svg") is some(text) and text.contains(part)
-    }
-  })
-}
-
-test "a design that takes several paths for a color has all its pixels" with scenarios {
-  with_plan("wall 1100 1000\npixel 1\nbrush 3\ncell 3\nzoom 1", () => {
-    expect run_command("plan out --format ppm").exit_code == 0
-    expect run_command("plan sheets").exit_code == 0
-    expect read_file("sheets/design.svg")?.count(`class="first"`) == 2
-    expect read_svg("sheets/design.svg") == read_ppm("out/design.ppm")
-  })
-}
-
-// Edits the plan by the report's entries, as the muralist would.
-fn as_reported(asked: Plan, printed: Str) -> Plan {
-  var reported = copy asked
-  entries = printed.lines().filter(line => line.starts_with("  line "))
-  for entry in entries {
-    numbers = entry.split_in(ascii_set(" :%")).filter_map(word => word.to_int())
-    [line, from, to] = numbers else panic("{entry} isn't an entry")
-    edit warp = reported.warps.first_where(each => each.line == line) else panic("no such warp")
-    expect from == warp.strength and to != from
-    expect entry == match warp.kind {
-      :swell => "  line {line}: swell from {from}% to {to}%"
-      :pinch => "  line {line}: pinch from {from}% to {to}%"
-      :ring(_) => "  line {line}: ring from {from}% to {to}%"
-      :twist => "  line {line}: twist from {from} degrees to {to} degrees"
-    }
-
-    warp.strength = to
-  }
-
-  heading = if entries.is_empty() {
-    "No warp was weakened."
-  } else {
-    "Weakened {entries.size} of 3 warps:"
-  }
-
-  expect printed.lines().has(heading)
-  reported
-}
-
-fn expect_area(printed: Str, name: Str, pixels: Int, pixel_side: Int) {
-  line = printed.lines().first_where(each => each.starts_with("  {name} ")) else panic("no {name}")
-  [_, area, "m2", count, _] = line.words().list() else panic("{line} isn't an area")
-  expect count == "({pixels.with_commas()}"
-  expect (whole_number(area.replace(".", "")) * 1000 - pixels * pixel_side * pixel_side).abs()
-    <= 500
-}
-
-fn cells_line(wall: Wall) -> Text {
-  cells = wall.cells()
-  if cells.is_empty() { return "Cells: none" }
-  widths = cells.map((cell, spots) => wall.width_of(cell, spots)).sorted()
-  range = "from {widths[0]} to {widths[widths.size - 1]} mm wide"
-  cut = cells.count((_, spots) => wall.is_cut(spots))
-  scraps = cells.count((_, spots) => wall.is_scrap(spots))
-  ending = if scraps == 0 { "" } else { ", leaving {scraps} too small for the brush" }
-  "Cells: {cells.size}, {range}, of which edges cut {cut}{ending}"
-}
-
-type PanelShare = Int where 1 <= it <= 3
-
-test "the saved mural is the plan with the printed changes, and has the printed areas" (
-  sample: Sample,
-  format: Format,
-  across: PanelShare,
-  up: PanelShare,
-) with scenarios {
-  asked = sample.plan()
-  panel = "{asked.width / across + asked.pixel} {asked.height / up + asked.pixel}"
-  with_plan("{sample.text()}\npanel {panel}", () => {
-    result = run_command("plan out --format {format.name}")
-    printed = result.stdout
-    expect result.exit_code == 0 and read_file("out/report.txt") == printed
-
-    wall = Wall.of(as_reported(asked, printed))
-    expect wall.offenders().is_empty()
-    expect printed.lines().has(cells_line(wall))
-    paints = wall.paints()
-    design = paints.map(row => row.map(paint => color_of(paint)))
-    expect read_picture("design", format) == design
-    expect_panels(format, design)
-    expect read_svg("out/key.svg") == design
-    for (paint, name) in [(Paint.first, "#14213d"), (:second, "#f4ecd8"), (:bare, "openings")] {
-      expect_area(printed, name, paints.sum(row => row.count(each => each == paint)), asked.pixel)
-    }
   })
 }
 
@@ -837,159 +686,6 @@ test "a lone carriage return, U+2028 and U+2029 each end a line" with scenarios 
       openings     0.030 m2 (1,875 pixels)
 
     """)
-}
-
-test "a new mural removes the old one's files, and no others" with scenarios {
-  with_plan(small_mural("20 20", 1), () => {
-    expect run_command("plan out --format ppm").exit_code == 0
-    expect read_ppm("out/panel-C3.ppm") is not none
-    write_file("out/panel-notes.svg", "mine")
-    write_file("plan", small_mural("40 40", 1))
-    printed = run_command("plan out").stdout
-    expect ["design.ppm", "panel-A1.ppm", "panel-C3.ppm"].all(name => {
-      read_file_bytes("out/{name}") is none
-    })
-
-    expect read_file("out/panel-notes.svg") == "mine"
-    expect read_file("out/report.txt") == printed
-  })
-}
-
-test "a file of mine that only looks like a panel is left alone" with scenarios {
-  path = "out/{each("panel-A01.svg", "panel-A0.ppm", "panel-FINAL2026.svg")}"
-  with_plan("wall 200 200", () => {
-    expect run_command("plan out").exit_code == 0
-    write_file(path, "mine")
-    expect run_command("plan out").exit_code == 0
-    expect read_file(path) == "mine"
-  })
-}
-
-test "the plan is never replaced" with scenarios {
-  with_plan("", () => {
-    write_file("report.txt", "wall 200 200")
-    expect run_command("report.txt .")
-      == CommandResult { exit_code: 2, stderr: "mural: the mural's files would replace the plan\n" }
-    expect read_file("report.txt") == "wall 200 200"
-  })
-}
-
-test "a run without paper removes old patterns, but not what only looks like one" with scenarios {
-  stale = ["A1.svg", "AB12.svg", "key.svg"]
-  mine = ["A1.ppm", "key.ppm", "A01.svg", "notes.svg", "A1.svg.bak", ".svg"]
-  with_plan("wall 200 200", () => {
-    for ending in stale { write_file("out/pattern-{ending}", "stale") }
-    for ending in mine { write_file("out/pattern-{ending}", "mine") }
-    expect run_command("plan out").exit_code == 0
-    for ending in stale { expect read_file("out/pattern-{ending}") is none }
-    for ending in mine { expect read_file("out/pattern-{ending}") == "mine" }
-  })
-}
-
-test "a plan that has a pattern's name is never replaced" with scenarios {
-  path = each("out/pattern-B2.svg", "out/pattern-key.svg")
-  with_plan("", () => {
-    write_file(path, "wall 600 400\n")
-    expect run_command("{path} out")
-      == CommandResult { exit_code: 2, stderr: "mural: the mural's files would replace the plan\n" }
-    expect read_file(path) == "wall 600 400\n"
-  })
-}
-
-test "two runs into one folder leave one whole mural" with scenarios {
-  with_plan(small_mural("40 50", 1), () => {
-    write_file("other", small_mural("70 30", 1))
-    check_concurrent("plan out", "other out")
-  })
-}
-
-test "whatever fails, a folder that has a report has all of its panels" with scenarios {
-  with_plan(small_mural("40 50", 1), () => {
-    expect run_command("plan out").exit_code == 0
-    write_file("plan", small_mural("70 30", 1) + "\ncolors #000000 #ffffff")
-    simulate(() => { _ = run_command("plan out") })
-    if read_file("out/report.txt") is not none {
-      design = read_svg("out/design.svg") else panic("there's no design")
-      expect reassembled(name => read_svg("out/panel-{name}.svg")) == design
-    }
-  })
-}
-
-// These have different designs, and the first has more patterns.
-fn on_small_paper() -> Text { small_mural("70 50", 1) + "\npaper 40 30 overlap 6" }
-
-fn on_large_paper() -> Text {
-  small_mural("70 50", 1) + "\npaper 40 50 overlap 6\nswell at 30 20 radius 15 strength 30"
-}
-
-test "two runs into one folder leave one set of patterns" with scenarios {
-  set_time_limit(120s)
-  with_plan(on_small_paper(), () => {
-    write_file("other", on_large_paper())
-    check_concurrent("plan out", "other out")
-  })
-}
-
-test "whatever fails, a folder that has a report has just that mural's patterns" with scenarios {
-  with_plan(on_small_paper(), () => {
-    write_file("other", on_large_paper())
-    expect run_command("other new").stdout.contains("Patterns: 2 of 2 sheets")
-    expect run_command("plan old").stdout.contains("Patterns: 4 of 4 sheets")
-    expect run_command("plan out").exit_code == 0
-    simulate(() => { _ = run_command("other out") })
-    if read_file("out/report.txt") is some(summary) {
-      whole = if read_file("old/report.txt") == summary { "old" } else { "new" }
-      expect saved_patterns("out") == saved_patterns(whole)
-      expect read_file("out/pattern-key.svg") == read_file("{whole}/pattern-key.svg")
-    }
-  })
-}
-
-test "a folder may end in a dot" with scenarios {
-  with_plan("wall 600 400\n", () => {
-    stdout = """
-      Wall: 600 x 400 mm, in 300 x 200 pixels
-      Cells: 6, from 198 to 198 mm wide, of which edges cut 0
-      Panels: 1, from A1 at the bottom left to A1, at zoom 2
-
-      No warp was weakened.
-
-      Areas:
-        #14213d      0.120 m2 (30,000 pixels)
-        #f4ecd8      0.120 m2 (30,000 pixels)
-        openings     0.000 m2 (0 pixels)
-
-      """
-    expect run_command("plan out/.") == CommandResult { stdout }
-    expect read_file("out/report.txt") == stdout
-  })
-}
-
-// The slashes, and the dots between them, that can follow a name and still mean the same folder.
-type Filler = List<Bool> where it.size <= 3
-
-fn spelled(filler: Filler) -> Text {
-  filler.map(has_dot => if has_dot { "/." } else { "/" }).join("")
-}
-
-test "however a folder is spelled, it gets the mural, and a plan in it is safe" (
-  starts_with_dot: Bool,
-  middle: Filler,
-  ending: Filler,
-) with scenarios {
-  folder = "{if starts_with_dot { "./" } else { "" }}murals{spelled(middle)}/out{spelled(ending)}"
-  with_plan("wall 20 20\npaper 20 20 overlap 4", () => {
-    // The first run makes the folder, and the second finds a mural in it.
-    for _ in 0..2 {
-      result = run_command("plan {folder}")
-      expect result.exit_code == 0 and read_file("murals/out/report.txt") == result.stdout
-    }
-
-    write_file("murals/out/key.svg", "wall 20 20")
-    expect run_command("murals/out/key.svg {folder}")
-      == CommandResult { exit_code: 2, stderr: "mural: the mural's files would replace the plan\n" }
-    expect read_file("murals/out/key.svg") == "wall 20 20"
-  })
 }
 
 test "a folder that can't be made exits with 3" with scenarios {
