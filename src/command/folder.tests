@@ -1,5 +1,4 @@
 // What a run removes from its folder and what it leaves, even if it fails or has a rival.
-import sim
 import server/scenarios {
   CommandResult, check_concurrent, read_file, read_file_bytes, run_command, write_file,
 }

@@ -1,0 +1,218 @@
+// The patterns that a run saves, and their line in the report.
+import server/scenarios { CommandResult, read_file, read_file_bytes, run_command, write_file }
+import ../easing
+import ../main { small_mural, with_plan }
+import ../output { Format }
+import ../pattern_model { PaperLine, Papered }
+import ../plan
+import ../samples { Sample, SamplePaper, Spiral, Split }
+import ./saved { color_of, read_picture, read_svg, saved_patterns }
+
+pub fn expect_report(text: Str, format: Format, pattern_count: Int, stdout: Str) {
+  with_plan(text, () => {
+    expect run_command("plan out --format {format.name}") == CommandResult { stdout }
+    expect saved_patterns("out").size == pattern_count
+    expect read_file("out/pattern-key.svg")?.count("</text>") == pattern_count
+  })
+}
+
+test "only the sheets that a warp changes get a pattern" with scenarios {
+  text = """
+    wall 1800 1000
+    paper 500 400 overlap 20
+    swell at 600 400 radius 280 strength 60
+    """
+  expect_report(text, :svg, 4, """
+    Wall: 1800 x 1000 mm, in 900 x 500 pixels
+    Cells: 45, from 162 to 226 mm wide, of which edges cut 0
+    Panels: 2, from A1 at the bottom left to B1, at zoom 2
+    Patterns: 4 of 12 sheets, on 0.800 m2 of paper
+
+    No warp was weakened.
+
+    Areas:
+      #14213d      0.920 m2 (230,000 pixels)
+      #f4ecd8      0.880 m2 (220,000 pixels)
+      openings     0.000 m2 (0 pixels)
+
+    """)
+}
+
+test "a plain board needs no paper" with scenarios {
+  text = """
+    wall 980 782
+    paper 500 400 overlap 20
+    """
+  expect_report(text, :svg, 0, """
+    Wall: 980 x 782 mm, in 490 x 391 pixels
+    Cells: 20, from 198 to 198 mm wide, of which edges cut 8
+    Panels: 1, from A1 at the bottom left to A1, at zoom 2
+    Patterns: 0 of 6 sheets, on 0.000 m2 of paper
+
+    No warp was weakened.
+
+    Areas:
+      #14213d      0.385 m2 (96,200 pixels)
+      #f4ecd8      0.382 m2 (95,390 pixels)
+      openings     0.000 m2 (0 pixels)
+
+    """)
+}
+
+test "paper is rounded down to pixels, and patterns are SVG in any format" with scenarios {
+  text = """
+    wall 1000 800
+    paper 404 304 overlap 154
+    pixel 5
+    zoom 3
+    door left 0 width 200 height 400
+    twist at 800 600 radius 180 degrees 60
+    """
+  expect_report(text, :ppm, 10, """
+    Wall: 1000 x 800 mm, in 200 x 160 pixels
+    Cells: 18, from 155 to 195 mm wide, of which edges cut 0
+    Panels: 1, from A1 at the bottom left to A1, at zoom 3
+    Patterns: 10 of 20 sheets, on 0.955 m2 of paper
+
+    No warp was weakened.
+
+    Areas:
+      #14213d      0.360 m2 (14,400 pixels)
+      #f4ecd8      0.360 m2 (14,400 pixels)
+      openings     0.080 m2 (3,200 pixels)
+
+    """)
+}
+
+test "one sheet may be larger than the wall" with scenarios {
+  text = """
+    wall 600 400
+    paper 900 1200 overlap 4
+    twist at 300 200 radius 95 degrees 1500
+    """
+  expect_report(text, :svg, 1, """
+    Wall: 600 x 400 mm, in 300 x 200 pixels
+    Cells: 6, from 130 to 198 mm wide, of which edges cut 0
+    Panels: 1, from A1 at the bottom left to A1, at zoom 2
+    Patterns: 1 of 1 sheet, on 0.240 m2 of paper
+
+    Weakened 1 of 1 warp:
+      line 3: twist from 1500 degrees to 530 degrees
+        at 566 degrees it drew a cell out thinner than the brush, near 227 137
+
+    Areas:
+      #14213d      0.120 m2 (30,000 pixels)
+      #f4ecd8      0.120 m2 (30,000 pixels)
+      openings     0.000 m2 (0 pixels)
+
+    """)
+}
+
+test "a warp behind a window needs no paper" with scenarios {
+  text = """
+    wall 600 400
+    paper 300 300 overlap 30
+    window left 200 sill 100 width 200 height 200
+    twist at 300 200 radius 95 degrees 1500
+    """
+  expect_report(text, :svg, 0, """
+    Wall: 600 x 400 mm, in 300 x 200 pixels
+    Cells: 6, from 122 to 198 mm wide, of which edges cut 2
+    Panels: 1, from A1 at the bottom left to A1, at zoom 2
+    Patterns: 0 of 6 sheets, on 0.000 m2 of paper
+
+    No warp was weakened.
+
+    Areas:
+      #14213d      0.100 m2 (25,000 pixels)
+      #f4ecd8      0.100 m2 (25,000 pixels)
+      openings     0.040 m2 (10,000 pixels)
+
+    """)
+}
+
+test "both pieces of a cell that a window splits get a dot" with scenarios {
+  text = """
+    wall 1200 1200
+    cell 400
+    window left 500 sill 200 width 200 height 800
+    swell at 600 600 radius 500 strength 50
+    paper 1200 1200 overlap 20
+    """
+  stdout = """
+    Wall: 1200 x 1200 mm, in 600 x 600 pixels
+    Cells: 9, from 286 to 626 mm wide, of which edges cut 3
+    Panels: 4, from A1 at the bottom left to B2, at zoom 2
+    Patterns: 1 of 1 sheet, on 1.440 m2 of paper
+
+    No warp was weakened.
+
+    Areas:
+      #14213d      0.791 m2 (197,628 pixels)
+      #f4ecd8      0.489 m2 (122,372 pixels)
+      openings     0.160 m2 (40,000 pixels)
+
+    """
+  with_plan(text, () => {
+    expect run_command("plan out") == CommandResult { stdout }
+    expect read_file("out/pattern-A1.svg")?.count("<circle ") == 6
+  })
+}
+
+// Runs a plan with this paper, and compares what's saved with the model.
+fn check_patterns(text: Str, paper: PaperLine, format: Format) {
+  model = Papered.of(easing.ease(plan.parse(text)).plan, paper)
+  design = model.paints.map(row => row.map(paint => color_of(paint)))
+  with_plan("{text}\n{paper.text()}", () => {
+    result = run_command("plan out --format {format.name}")
+    expect result.exit_code == 0
+    expect read_picture("design", format) == design
+    expect read_svg("out/pattern-key.svg") == design
+    model.check_key(read_file("out/pattern-key.svg") else panic("there's no key"))
+    expect result.stdout.lines()[3] == model.report_line()
+    model.check_patterns(saved_patterns("out"))
+  })
+}
+
+test "the saved patterns are the model's" (sample: Sample, paper: SamplePaper, format: Format)
+    with scenarios {
+  check_patterns(sample.text(), paper.line(sample.pixel), format)
+}
+
+test "so are a spiral's patterns" (twisted: Spiral, paper: SamplePaper) with scenarios {
+  check_patterns(twisted.text(), paper.line(twisted.pixel), :svg)
+}
+
+test "so are those of a cell that's in pieces" (split: Split, paper: SamplePaper) with scenarios {
+  check_patterns(split.text(), paper.line(1), :svg)
+}
+
+test "so are those of a wall that's partly plain, at the least and the most overlap"
+    with scenarios {
+  text = """
+    wall 161 95
+    cell 25
+    brush 6
+    door left 30 width 20 height 40
+    window left 50 sill 40 width 20 height 14
+    twist at 50 45 radius 40 degrees 90
+    """
+  check_patterns(text, PaperLine { width: 50, height: 41, overlap: each(4, 21) }, :svg)
+}
+
+test "paper changes nothing but the patterns and their line in the report" with scenarios {
+  format = each("svg", "ppm")
+  text = small_mural("40 50", 1) + "\nswell at 20 20 radius 20 strength 150"
+  with_plan(text, () => {
+    write_file("papered", "{text}\npaper 30 20 overlap 4")
+    before = run_command("plan plain --format {format}").stdout
+    after = run_command("papered out --format {format}").stdout
+    expect before.contains("Weakened")
+    expect after.lines().filter(line => not line.starts_with("Patterns: ")) == before.lines()
+    for name in ["design.{format}", "panel-A1.{format}", "panel-B1.{format}", "key.svg"] {
+      expect read_file_bytes("plain/{name}") is some(file) and read_file_bytes("out/{name}") == file
+    }
+
+    expect saved_patterns("plain").is_empty() and read_file("plain/pattern-key.svg") is none
+  })
+}
