@@ -1,13 +1,30 @@
-// These tests run the real main on a simulated machine.
+// These tests, and those in command/, run the real main on a simulated machine. This file has the
+// helpers that they share, and the tests of plain walls, of reading a plan and of exit codes.
 import server/scenarios { CommandResult, read_file_bytes, run_command }
+import ./command/reports { changes_in, whole_report }
 
 // Runs a test's commands on a machine that has this text in the file "plan".
 pub fn with_plan(text: Str, scene: fn()) {
   scenarios.run(main, autostart: false, files: [("plan", text)], scene)
 }
 
-pub fn expect_printed(text: Str, stdout: Str) {
-  with_plan(text, () => { expect run_command("plan out") == CommandResult { stdout } })
+// Runs a command that has to succeed without a word on standard error.
+pub fn printed_by(command: Str) -> Text {
+  result = run_command(command)
+  expect result == CommandResult { stdout: result.stdout }
+  result.stdout
+}
+
+// Runs this plan on a machine of its own.
+pub fn report_for(text: Str) -> Text {
+  var printed = ""
+  with_plan(text, () => { printed = printed_by("plan out") })
+  printed
+}
+
+// This wall's brush is wide for its cells, so warps soon compete. `lines` start at line 5.
+pub fn on_hall_wall(lines: [Str]) -> Text {
+  "wall 1400 1000\ncell 100\nbrush 40\npixel 4\n{lines.join("\n")}"
 }
 
 // It has a window and a twist, and is quick to draw.
@@ -25,23 +42,16 @@ pub fn small_mural(panel_size: Str, zoom: Int) -> Text {
 
 test "saves the design, and prints the area of each color" with scenarios {
   with_plan("wall 600 400\npixel 5\ndoor left 0 width 100 height 200", () => {
-    expect run_command("plan out --format ppm") == CommandResult {
-      stdout: """
-        Wall: 600 x 400 mm, in 120 x 80 pixels
-        Cells: 6, from 195 to 195 mm wide, of which edges cut 1
-        Panels: 1, from A1 at the bottom left to A1, at zoom 2
-
-        No warp was weakened.
-
-        Areas:
-          #14213d      0.100 m2 (4,000 pixels)
-          #f4ecd8      0.120 m2 (4,800 pixels)
-          openings     0.020 m2 (800 pixels)
-
-        """,
-    }
-
+    printed = printed_by("plan out --format ppm")
     expect read_file_bytes("out/design.ppm")?.size == "P6\n120 80\n255\n".size + 120 * 80 * 3
+    expect printed.ends_with("""
+      Areas:
+        #14213d      0.100 m2 (4,000 pixels)
+        #f4ecd8      0.120 m2 (4,800 pixels)
+        openings     0.020 m2 (800 pixels)
+
+      """)
+    expect printed == whole_report("door")
   })
 }
 
@@ -67,21 +77,10 @@ test "a lone carriage return, U+2028 and U+2029 each end a line" with scenarios 
   text = "wall 1400 1000 // hall\rdoor left 0 width 100 height 300\r\n"
     + "cell 100 // small\u{2028}brush 40 // wide\u{2029}pixel 4\r"
     + "swell at 700 500 radius 380 strength 80\r"
-  expect_printed(text, """
-    Wall: 1400 x 1000 mm, in 350 x 250 pixels
-    Cells: 137, from 44 to 204 mm wide, of which edges cut 0
-    Panels: 2, from A1 at the bottom left to B1, at zoom 2
-
-    Weakened 1 of 1 warp:
-      line 6: swell from 80% to 70%
-        at 75% it left a cell 36 mm wide, near 518 202
-
-    Areas:
-      #14213d      0.680 m2 (42,500 pixels)
-      #f4ecd8      0.690 m2 (43,125 pixels)
-      openings     0.030 m2 (1,875 pixels)
-
-    """)
+  printed = report_for(text)
+  expect changes_in(printed) == ["line 6: swell from 80% to 70%"]
+  expect printed.lines().has("  openings     0.030 m2 (1,875 pixels)")
+  expect printed == whole_report("line-endings")
 }
 
 test "a folder that can't be made exits with 3" with scenarios {

@@ -2,7 +2,8 @@
 import server/scenarios {
   CommandResult, check_concurrent, read_file, read_file_bytes, run_command, write_file,
 }
-import ../main { small_mural, with_plan }
+import ../main { printed_by, small_mural, with_plan }
+import ./reports { whole_report }
 import ./saved { read_ppm, read_svg, reassembled, saved_patterns }
 
 test "a new mural removes the old one's files, and no others" with scenarios {
@@ -64,21 +65,9 @@ test "a plan that has a pattern's name is never replaced" with scenarios {
 
 test "a folder may end in a dot" with scenarios {
   with_plan("wall 600 400\n", () => {
-    stdout = """
-      Wall: 600 x 400 mm, in 300 x 200 pixels
-      Cells: 6, from 198 to 198 mm wide, of which edges cut 0
-      Panels: 1, from A1 at the bottom left to A1, at zoom 2
-
-      No warp was weakened.
-
-      Areas:
-        #14213d      0.120 m2 (30,000 pixels)
-        #f4ecd8      0.120 m2 (30,000 pixels)
-        openings     0.000 m2 (0 pixels)
-
-      """
-    expect run_command("plan out/.") == CommandResult { stdout }
-    expect read_file("out/report.txt") == stdout
+    printed = printed_by("plan out/.")
+    expect read_file("out/report.txt") == printed
+    expect printed == whole_report("plain")
   })
 }
 

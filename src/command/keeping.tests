@@ -1,115 +1,53 @@
 // What the word keep changes in a run, and what it doesn't.
 import server/scenarios { read_file, read_file_bytes, run_command, write_file }
 import ../easing
-import ../main { expect_printed, with_plan }
+import ../main { on_hall_wall, report_for, with_plan }
 import ../output { Format }
 import ../plan
 import ../samples { Sample, SamplePaper }
-import ./patterns { expect_report }
+import ./patterns { report_with_patterns }
+import ./reports { changes_in, whole_report }
 
 test "an ordinary warp gives way to a kept one" with scenarios {
-  text = """
-    wall 1400 1000
-    cell 100
-    brush 40
-    pixel 4
-    swell at 700 500 radius 380 strength 70 keep
-    twist at 700 500 radius 390 degrees -100
-    """
-  expect_printed(text, """
-    Wall: 1400 x 1000 mm, in 350 x 250 pixels
-    Cells: 140, from 44 to 196 mm wide, of which edges cut 0
-    Panels: 2, from A1 at the bottom left to B1, at zoom 2
-
-    Weakened 1 of 2 warps:
-      line 6: twist from -100 degrees to -18 degrees
-        at -20 degrees it left a cell 36 mm wide, near 878 202
-
-    Areas:
-      #14213d      0.700 m2 (43,750 pixels)
-      #f4ecd8      0.700 m2 (43,750 pixels)
-      openings     0.000 m2 (0 pixels)
-
-    """)
+  text = on_hall_wall([
+    "swell at 700 500 radius 380 strength 70 keep",
+    "twist at 700 500 radius 390 degrees -100",
+  ])
+  printed = report_for(text)
+  expect changes_in(printed) == ["line 6: twist from -100 degrees to -18 degrees"]
+  expect printed == whole_report("kept-swell")
 }
 
 test "keeping a warp that wasn't blamed changes nothing" with scenarios {
-  text = """
-    wall 1400 1000
-    cell 100
-    brush 40
-    pixel 4
-    swell at 700 500 radius 380 strength 70
-    twist at 700 500 radius 390 degrees -100 keep
-    """
-  expect_printed(text, """
-    Wall: 1400 x 1000 mm, in 350 x 250 pixels
-    Cells: 140, from 44 to 148 mm wide, of which edges cut 0
-    Panels: 2, from A1 at the bottom left to B1, at zoom 2
-
-    Weakened 1 of 2 warps:
-      line 5: swell from 70% to 56%
-        at 60% it left a cell 36 mm wide, near 854 198
-
-    Areas:
-      #14213d      0.700 m2 (43,750 pixels)
-      #f4ecd8      0.700 m2 (43,750 pixels)
-      openings     0.000 m2 (0 pixels)
-
-    """)
+  text = on_hall_wall([
+    "swell at 700 500 radius 380 strength 70",
+    "twist at 700 500 radius 390 degrees -100 keep",
+  ])
+  printed = report_for(text)
+  expect changes_in(printed) == ["line 5: swell from 70% to 56%"]
+  expect printed == whole_report("kept-twist")
 }
 
 test "a comment may follow keep, and a keep in a comment doesn't count" with scenarios {
-  text = """
-    wall 1400 1000
-    cell 100
-    brush 40
-    pixel 4
-    paper 400 300 overlap 20
-    door left 0 width 200 height 600
-    swell at 700 500 radius 380 strength 80 // keep
-    pinch at 1000 500 radius 250 strength 40 keep // the dent
-    """
-  expect_report(text, :ppm, 13, """
-    Wall: 1400 x 1000 mm, in 350 x 250 pixels
-    Cells: 128, from 44 to 132 mm wide, of which edges cut 0
-    Panels: 2, from A1 at the bottom left to B1, at zoom 2
-    Patterns: 13 of 16 sheets, on 1.364 m2 of paper
-
-    Weakened 1 of 2 warps:
-      line 7: swell from 80% to 28%
-        at 30% it left a cell 36 mm wide, near 1042 466
-
-    Areas:
-      #14213d      0.640 m2 (40,000 pixels)
-      #f4ecd8      0.640 m2 (40,000 pixels)
-      openings     0.120 m2 (7,500 pixels)
-
-    """)
+  text = on_hall_wall([
+    "paper 400 300 overlap 20",
+    "door left 0 width 200 height 600",
+    "swell at 700 500 radius 380 strength 80 // keep",
+    "pinch at 1000 500 radius 250 strength 40 keep // the dent",
+  ])
+  printed = report_with_patterns(text, :ppm, saved: 13)
+  expect changes_in(printed) == ["line 7: swell from 80% to 28%"]
+  expect printed == whole_report("keep-and-comments")
 }
 
 test "any number of warps may be kept" with scenarios {
-  text = """
-    wall 1400 1000
-    cell 100
-    brush 40
-    pixel 4
-    twist at 700 500 radius 380 degrees -70 keep
-    ring at 700 500 radius 260 width 240 strength 70 keep
-    """
-  expect_printed(text, """
-    Wall: 1400 x 1000 mm, in 350 x 250 pixels
-    Cells: 140, from 52 to 100 mm wide, of which edges cut 0
-    Panels: 2, from A1 at the bottom left to B1, at zoom 2
-
-    No warp was weakened.
-
-    Areas:
-      #14213d      0.700 m2 (43,750 pixels)
-      #f4ecd8      0.700 m2 (43,750 pixels)
-      openings     0.000 m2 (0 pixels)
-
-    """)
+  text = on_hall_wall([
+    "twist at 700 500 radius 380 degrees -70 keep",
+    "ring at 700 500 radius 260 width 240 strength 70 keep",
+  ])
+  printed = report_for(text)
+  expect changes_in(printed) == []
+  expect printed == whole_report("two-kept")
 }
 
 test "a warp that's far from the kept one is eased too" with scenarios {
@@ -122,23 +60,10 @@ test "a warp that's far from the kept one is eased too" with scenarios {
     twist at 700 500 radius 390 degrees 150
     swell at 1600 500 radius 250 strength 130
     """
-  expect_printed(text, """
-    Wall: 2000 x 1000 mm, in 500 x 250 pixels
-    Cells: 200, from 44 to 172 mm wide, of which edges cut 0
-    Panels: 2, from A1 at the bottom left to B1, at zoom 2
-
-    Weakened 2 of 3 warps:
-      line 6: twist from 150 degrees to 140 degrees
-        at 150 degrees it left a cell 36 mm wide, near 814 338
-      line 7: swell from 130% to 85%
-        at 91% it left a cell 36 mm wide, near 1538 302
-
-    Areas:
-      #14213d      1.000 m2 (62,500 pixels)
-      #f4ecd8      1.000 m2 (62,500 pixels)
-      openings     0.000 m2 (0 pixels)
-
-    """)
+  printed = report_for(text)
+  expect changes_in(printed)
+    == ["line 6: twist from 150 degrees to 140 degrees", "line 7: swell from 130% to 85%"]
+  expect printed == whole_report("far-from-kept")
 }
 
 test "an ordinary warp gives way for a cell that it narrows past the wall's edge" with scenarios {
@@ -149,21 +74,9 @@ test "an ordinary warp gives way for a cell that it narrows past the wall's edge
     twist at 450 0 radius 500 degrees 187 keep
     ring at 275 75 radius 600 width 300 strength 40
     """
-  expect_printed(text, """
-    Wall: 600 x 1200 mm, in 300 x 600 pixels
-    Cells: 92, from 30 to 106 mm wide, of which edges cut 38, leaving 14 too small for the brush
-    Panels: 2, from A1 at the bottom left to A2, at zoom 2
-
-    Weakened 1 of 2 warps:
-      line 5: ring from 40% to 37%
-        at 40% it left a cell 26 mm wide, near 587 249
-
-    Areas:
-      #14213d      0.360 m2 (89,969 pixels)
-      #f4ecd8      0.360 m2 (90,031 pixels)
-      openings     0.000 m2 (0 pixels)
-
-    """)
+  printed = report_for(text)
+  expect changes_in(printed) == ["line 5: ring from 40% to 37%"]
+  expect printed == whole_report("narrowed-past-the-edge")
 }
 
 // Returns every file that this plan saves.

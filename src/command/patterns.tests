@@ -1,19 +1,24 @@
 // The patterns that a run saves, and their line in the report.
-import server/scenarios { CommandResult, read_file, read_file_bytes, run_command, write_file }
+import server/scenarios { read_file, read_file_bytes, run_command, write_file }
 import ../easing
-import ../main { small_mural, with_plan }
+import ../main { printed_by, small_mural, with_plan }
 import ../output { Format }
 import ../pattern_model { PaperLine, Papered }
 import ../plan
 import ../samples { Sample, SamplePaper, Spiral, Split }
+import ./reports { whole_report }
 import ./saved { color_of, read_picture, read_svg, saved_patterns }
 
-pub fn expect_report(text: Str, format: Format, pattern_count: Int, stdout: Str) {
+// Runs a plan that has to save this many patterns, and name as many in their key.
+pub fn report_with_patterns(text: Str, format: Format, saved: Int) -> Text {
+  var printed = ""
   with_plan(text, () => {
-    expect run_command("plan out --format {format.name}") == CommandResult { stdout }
-    expect saved_patterns("out").size == pattern_count
-    expect read_file("out/pattern-key.svg")?.count("</text>") == pattern_count
+    printed = printed_by("plan out --format {format.name}")
+    expect saved_patterns("out").size == saved
+    expect read_file("out/pattern-key.svg")?.count("</text>") == saved
   })
+
+  printed
 }
 
 test "only the sheets that a warp changes get a pattern" with scenarios {
@@ -22,20 +27,9 @@ test "only the sheets that a warp changes get a pattern" with scenarios {
     paper 500 400 overlap 20
     swell at 600 400 radius 280 strength 60
     """
-  expect_report(text, :svg, 4, """
-    Wall: 1800 x 1000 mm, in 900 x 500 pixels
-    Cells: 45, from 162 to 226 mm wide, of which edges cut 0
-    Panels: 2, from A1 at the bottom left to B1, at zoom 2
-    Patterns: 4 of 12 sheets, on 0.800 m2 of paper
-
-    No warp was weakened.
-
-    Areas:
-      #14213d      0.920 m2 (230,000 pixels)
-      #f4ecd8      0.880 m2 (220,000 pixels)
-      openings     0.000 m2 (0 pixels)
-
-    """)
+  printed = report_with_patterns(text, :svg, saved: 4)
+  expect printed.lines().has("Patterns: 4 of 12 sheets, on 0.800 m2 of paper")
+  expect printed == whole_report("swell-on-paper")
 }
 
 test "a plain board needs no paper" with scenarios {
@@ -43,20 +37,9 @@ test "a plain board needs no paper" with scenarios {
     wall 980 782
     paper 500 400 overlap 20
     """
-  expect_report(text, :svg, 0, """
-    Wall: 980 x 782 mm, in 490 x 391 pixels
-    Cells: 20, from 198 to 198 mm wide, of which edges cut 8
-    Panels: 1, from A1 at the bottom left to A1, at zoom 2
-    Patterns: 0 of 6 sheets, on 0.000 m2 of paper
-
-    No warp was weakened.
-
-    Areas:
-      #14213d      0.385 m2 (96,200 pixels)
-      #f4ecd8      0.382 m2 (95,390 pixels)
-      openings     0.000 m2 (0 pixels)
-
-    """)
+  printed = report_with_patterns(text, :svg, saved: 0)
+  expect printed.lines().has("Patterns: 0 of 6 sheets, on 0.000 m2 of paper")
+  expect printed == whole_report("plain-on-paper")
 }
 
 test "paper is rounded down to pixels, and patterns are SVG in any format" with scenarios {
@@ -68,20 +51,9 @@ test "paper is rounded down to pixels, and patterns are SVG in any format" with 
     door left 0 width 200 height 400
     twist at 800 600 radius 180 degrees 60
     """
-  expect_report(text, :ppm, 10, """
-    Wall: 1000 x 800 mm, in 200 x 160 pixels
-    Cells: 18, from 155 to 195 mm wide, of which edges cut 0
-    Panels: 1, from A1 at the bottom left to A1, at zoom 3
-    Patterns: 10 of 20 sheets, on 0.955 m2 of paper
-
-    No warp was weakened.
-
-    Areas:
-      #14213d      0.360 m2 (14,400 pixels)
-      #f4ecd8      0.360 m2 (14,400 pixels)
-      openings     0.080 m2 (3,200 pixels)
-
-    """)
+  printed = report_with_patterns(text, :ppm, saved: 10)
+  expect printed.lines().has("Patterns: 10 of 20 sheets, on 0.955 m2 of paper")
+  expect printed == whole_report("rounded-paper")
 }
 
 test "one sheet may be larger than the wall" with scenarios {
@@ -90,22 +62,9 @@ test "one sheet may be larger than the wall" with scenarios {
     paper 900 1200 overlap 4
     twist at 300 200 radius 95 degrees 1500
     """
-  expect_report(text, :svg, 1, """
-    Wall: 600 x 400 mm, in 300 x 200 pixels
-    Cells: 6, from 130 to 198 mm wide, of which edges cut 0
-    Panels: 1, from A1 at the bottom left to A1, at zoom 2
-    Patterns: 1 of 1 sheet, on 0.240 m2 of paper
-
-    Weakened 1 of 1 warp:
-      line 3: twist from 1500 degrees to 530 degrees
-        at 566 degrees it drew a cell out thinner than the brush, near 227 137
-
-    Areas:
-      #14213d      0.120 m2 (30,000 pixels)
-      #f4ecd8      0.120 m2 (30,000 pixels)
-      openings     0.000 m2 (0 pixels)
-
-    """)
+  printed = report_with_patterns(text, :svg, saved: 1)
+  expect printed.lines().has("Patterns: 1 of 1 sheet, on 0.240 m2 of paper")
+  expect printed == whole_report("one-large-sheet")
 }
 
 test "a warp behind a window needs no paper" with scenarios {
@@ -115,20 +74,9 @@ test "a warp behind a window needs no paper" with scenarios {
     window left 200 sill 100 width 200 height 200
     twist at 300 200 radius 95 degrees 1500
     """
-  expect_report(text, :svg, 0, """
-    Wall: 600 x 400 mm, in 300 x 200 pixels
-    Cells: 6, from 122 to 198 mm wide, of which edges cut 2
-    Panels: 1, from A1 at the bottom left to A1, at zoom 2
-    Patterns: 0 of 6 sheets, on 0.000 m2 of paper
-
-    No warp was weakened.
-
-    Areas:
-      #14213d      0.100 m2 (25,000 pixels)
-      #f4ecd8      0.100 m2 (25,000 pixels)
-      openings     0.040 m2 (10,000 pixels)
-
-    """)
+  printed = report_with_patterns(text, :svg, saved: 0)
+  expect printed.lines().has("Patterns: 0 of 6 sheets, on 0.000 m2 of paper")
+  expect printed == whole_report("warp-behind-a-window")
 }
 
 test "both pieces of a cell that a window splits get a dot" with scenarios {
@@ -139,23 +87,10 @@ test "both pieces of a cell that a window splits get a dot" with scenarios {
     swell at 600 600 radius 500 strength 50
     paper 1200 1200 overlap 20
     """
-  stdout = """
-    Wall: 1200 x 1200 mm, in 600 x 600 pixels
-    Cells: 9, from 286 to 626 mm wide, of which edges cut 3
-    Panels: 4, from A1 at the bottom left to B2, at zoom 2
-    Patterns: 1 of 1 sheet, on 1.440 m2 of paper
-
-    No warp was weakened.
-
-    Areas:
-      #14213d      0.791 m2 (197,628 pixels)
-      #f4ecd8      0.489 m2 (122,372 pixels)
-      openings     0.160 m2 (40,000 pixels)
-
-    """
   with_plan(text, () => {
-    expect run_command("plan out") == CommandResult { stdout }
+    printed = printed_by("plan out")
     expect read_file("out/pattern-A1.svg")?.count("<circle ") == 6
+    expect printed == whole_report("split-cell")
   })
 }
 

@@ -1,6 +1,7 @@
 // The warps that a run reports as weakened, and the strength that they get back.
-import server/scenarios { CommandResult, read_file, run_command, write_file }
-import ../main { expect_printed, with_plan }
+import server/scenarios { read_file, run_command, write_file }
+import ../main { on_hall_wall, report_for, with_plan }
+import ./reports { changes_in, whole_report }
 
 test "reports each warp that it weakens, and the reported plan needs no easing" with scenarios {
   with_plan(three_warps(120, 100), () => {
@@ -32,25 +33,12 @@ fn three_warps(swell: Int, pinch: Int) -> Text {
 const spiral = "wall 600 400\ntwist at 300 200 radius 95 degrees 1500"
 
 test "a spiral that's thinner than the brush is eased" with scenarios {
-  with_plan(spiral, () => {
-    expect run_command("plan out") == CommandResult {
-      stdout: """
-        Wall: 600 x 400 mm, in 300 x 200 pixels
-        Cells: 6, from 130 to 198 mm wide, of which edges cut 0
-        Panels: 1, from A1 at the bottom left to A1, at zoom 2
-
-        Weakened 1 of 1 warp:
-          line 2: twist from 1500 degrees to 530 degrees
-            at 566 degrees it drew a cell out thinner than the brush, near 227 137
-
-        Areas:
-          #14213d      0.120 m2 (30,000 pixels)
-          #f4ecd8      0.120 m2 (30,000 pixels)
-          openings     0.000 m2 (0 pixels)
-
-        """,
-    }
-  })
+  printed = report_for(spiral)
+  expect printed.contains("""
+      line 2: twist from 1500 degrees to 530 degrees
+        at 566 degrees it drew a cell out thinner than the brush, near 227 137
+    """)
+  expect printed == whole_report("spiral")
 }
 
 test "so is a clockwise spiral around a corner" with scenarios {
@@ -91,103 +79,39 @@ test "a swell that was blamed for its neighbor's flaw gets back what fits" with 
     twist at 550 500 radius 400 degrees 450
     swell at 1500 500 radius 500 strength 110
     """
-  expect_printed(text, """
-    Wall: 2000 x 1200 mm, in 1000 x 600 pixels
-    Cells: 60, from 54 to 638 mm wide, of which edges cut 0
-    Panels: 4, from A1 at the bottom left to B2, at zoom 2
-
-    Weakened 2 of 2 warps:
-      line 2: twist from 450 degrees to 232 degrees
-        at 248 degrees it ran two cells of one color together, near 331 595
-      line 3: swell from 110% to 96%
-        at 103% it folded a cell over, near 1501 501
-
-    Areas:
-      #14213d      1.066 m2 (266,448 pixels)
-      #f4ecd8      1.334 m2 (333,552 pixels)
-      openings     0.000 m2 (0 pixels)
-
-    """)
+  printed = report_for(text)
+  expect changes_in(printed)
+    == ["line 2: twist from 450 degrees to 232 degrees", "line 3: swell from 110% to 96%"]
+  expect printed == whole_report("swell-regains")
 }
 
 test "so does a twist that gave way to a kept swell in vain" with scenarios {
-  text = """
-    wall 1400 1000
-    cell 100
-    brush 40
-    pixel 4
-    swell at 700 500 radius 380 strength 80 keep
-    twist at 700 500 radius 390 degrees -100
-    """
-  expect_printed(text, """
-    Wall: 1400 x 1000 mm, in 350 x 250 pixels
-    Cells: 140, from 44 to 196 mm wide, of which edges cut 0
-    Panels: 2, from A1 at the bottom left to B1, at zoom 2
-
-    Weakened 2 of 2 warps:
-      line 5: swell from 80% to 70%
-        at 75% it left a cell 36 mm wide, near 514 206
-      line 6: twist from -100 degrees to -18 degrees
-        at -20 degrees it left a cell 36 mm wide, near 878 202
-
-    Areas:
-      #14213d      0.700 m2 (43,750 pixels)
-      #f4ecd8      0.700 m2 (43,750 pixels)
-      openings     0.000 m2 (0 pixels)
-
-    """)
+  text = on_hall_wall([
+    "swell at 700 500 radius 380 strength 80 keep",
+    "twist at 700 500 radius 390 degrees -100",
+  ])
+  printed = report_for(text)
+  expect changes_in(printed)
+    == ["line 5: swell from 80% to 70%", "line 6: twist from -100 degrees to -18 degrees"]
+  expect printed == whole_report("twist-regains")
 }
 
 test "so does a kept pinch, once the swell over it has all its strength back" with scenarios {
-  text = """
-    wall 1400 1000
-    cell 100
-    brush 40
-    pixel 4
-    swell at 500 500 radius 350 strength 30
-    pinch at 500 500 radius 350 strength 100 keep
-    """
-  expect_printed(text, """
-    Wall: 1400 x 1000 mm, in 350 x 250 pixels
-    Cells: 140, from 44 to 108 mm wide, of which edges cut 0
-    Panels: 2, from A1 at the bottom left to B1, at zoom 2
-
-    Weakened 1 of 2 warps:
-      line 6: pinch from 100% to 93%
-        at 100% it left a cell 36 mm wide, near 482 478
-
-    Areas:
-      #14213d      0.700 m2 (43,750 pixels)
-      #f4ecd8      0.700 m2 (43,750 pixels)
-      openings     0.000 m2 (0 pixels)
-
-    """)
+  text = on_hall_wall([
+    "swell at 500 500 radius 350 strength 30",
+    "pinch at 500 500 radius 350 strength 100 keep",
+  ])
+  printed = report_for(text)
+  expect changes_in(printed) == ["line 6: pinch from 100% to 93%"]
+  expect printed == whole_report("kept-pinch-regains")
 }
 
 test "a warp gets its strongest step that fits, even if one in between offends" with scenarios {
-  text = """
-    wall 1400 1000
-    cell 100
-    brush 40
-    pixel 4
-    pinch at 700 500 radius 350 strength 102 keep
-    swell at 811 423 radius 489 strength 57
-    """
-  expect_printed(text, """
-    Wall: 1400 x 1000 mm, in 350 x 250 pixels
-    Cells: 140, from 44 to 164 mm wide, of which edges cut 6, leaving 4 too small for the brush
-    Panels: 2, from A1 at the bottom left to B1, at zoom 2
-
-    Weakened 2 of 2 warps:
-      line 5: pinch from 102% to 83%
-        at 89% it left a cell 36 mm wide, near 610 570
-      line 6: swell from 57% to 45%
-        at 49% it left a cell 36 mm wide, near 1282 454
-
-    Areas:
-      #14213d      0.704 m2 (44,029 pixels)
-      #f4ecd8      0.696 m2 (43,471 pixels)
-      openings     0.000 m2 (0 pixels)
-
-    """)
+  text = on_hall_wall([
+    "pinch at 700 500 radius 350 strength 102 keep",
+    "swell at 811 423 radius 489 strength 57",
+  ])
+  printed = report_for(text)
+  expect changes_in(printed) == ["line 5: pinch from 102% to 83%", "line 6: swell from 57% to 45%"]
+  expect printed == whole_report("step-passed-over")
 }

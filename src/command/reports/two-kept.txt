@@ -1,0 +1,10 @@
+Wall: 1400 x 1000 mm, in 350 x 250 pixels
+Cells: 140, from 52 to 100 mm wide, of which edges cut 0
+Panels: 2, from A1 at the bottom left to B1, at zoom 2
+
+No warp was weakened.
+
+Areas:
+  #14213d      0.700 m2 (43,750 pixels)
+  #f4ecd8      0.700 m2 (43,750 pixels)
+  openings     0.000 m2 (0 pixels)
