@@ -44,23 +44,18 @@ test "a run without paper removes old patterns, but not what only looks like one
   })
 }
 
-test "the plan is never replaced" with scenarios {
-  with_plan("", () => {
-    write_file("report.txt", "wall 200 200")
-    expect run_command("report.txt .")
-      == CommandResult { exit_code: 2, stderr: "mural: the mural's files would replace the plan\n" }
-    expect read_file("report.txt") == "wall 200 200"
-  })
+// Puts a plan at this path, and expects a run that would save over it to be refused.
+fn expect_plan_is_safe(path: Str, folder: Str) {
+  write_file(path, "wall 600 400\n")
+  expect run_command("{path} {folder}")
+    == CommandResult { exit_code: 2, stderr: "mural: the mural's files would replace the plan\n" }
+  expect read_file(path) == "wall 600 400\n"
 }
 
-test "a plan that has a pattern's name is never replaced" with scenarios {
-  path = each("out/pattern-B2.svg", "out/pattern-key.svg")
-  with_plan("", () => {
-    write_file(path, "wall 600 400\n")
-    expect run_command("{path} out")
-      == CommandResult { exit_code: 2, stderr: "mural: the mural's files would replace the plan\n" }
-    expect read_file(path) == "wall 600 400\n"
-  })
+test "a plan that has the name of a mural's file is never replaced" with scenarios {
+  (path, folder) =
+    each(("report.txt", "."), ("out/pattern-B2.svg", "out"), ("out/pattern-key.svg", "out"))
+  with_plan("", () => expect_plan_is_safe(path, folder))
 }
 
 test "a folder may end in a dot" with scenarios {
@@ -91,10 +86,7 @@ test "however a folder is spelled, it gets the mural, and a plan in it is safe" 
       expect result.exit_code == 0 and read_file("murals/out/report.txt") == result.stdout
     }
 
-    write_file("murals/out/key.svg", "wall 20 20")
-    expect run_command("murals/out/key.svg {folder}")
-      == CommandResult { exit_code: 2, stderr: "mural: the mural's files would replace the plan\n" }
-    expect read_file("murals/out/key.svg") == "wall 20 20"
+    expect_plan_is_safe("murals/out/key.svg", folder)
   })
 }
 
@@ -105,17 +97,12 @@ fn on_large_paper() -> Text {
   small_mural("70 50", 1) + "\npaper 40 50 overlap 6\nswell at 30 20 radius 15 strength 30"
 }
 
-test "two runs into one folder leave one whole mural" with scenarios {
-  with_plan(small_mural("40 50", 1), () => {
-    write_file("other", small_mural("70 30", 1))
-    check_concurrent("plan out", "other out")
-  })
-}
-
-test "two runs into one folder leave one set of patterns" with scenarios {
+test "two runs into one folder leave one whole mural, with its own patterns" with scenarios {
   set_time_limit(120s)
-  with_plan(on_small_paper(), () => {
-    write_file("other", on_large_paper())
+  (first, second) =
+    each((small_mural("40 50", 1), small_mural("70 30", 1)), (on_small_paper(), on_large_paper()))
+  with_plan(first, () => {
+    write_file("other", second)
     check_concurrent("plan out", "other out")
   })
 }
