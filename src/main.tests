@@ -73,6 +73,27 @@ test "the report counts the scraps that edges leave" with scenarios {
   })
 }
 
+test "a wall that's all door and window has no cells" with scenarios {
+  printed = report_for("""
+    wall 600 400
+    door left 0 width 400 height 400
+    window left 300 sill 0 width 300 height 400
+    """)
+  expect printed.lines().has("Cells: none")
+  expect printed == whole_report("all-openings")
+}
+
+test "a plan that was saved on Windows has its own colors, pixels, panels and zoom" with scenarios {
+  text = "\u{feff}wall 1000 700\r\ncolors #FF8800 #003366\r\npixel 3\r\n"
+    + "panel 500 400\r\nzoom 1\r\npinch at 500 350 radius 300 strength 40\r\n"
+  with_plan(text, () => {
+    printed = printed_by("plan out --format ppm")
+    expect printed.lines().has("Panels: 6, from A1 at the bottom left to C2, at zoom 1")
+    expect printed.lines().has("  #ff8800      0.364 m2 (40,441 pixels)")
+    expect printed == whole_report("own-settings")
+  })
+}
+
 test "a lone carriage return, U+2028 and U+2029 each end a line" with scenarios {
   text = "wall 1400 1000 // hall\rdoor left 0 width 100 height 300\r\n"
     + "cell 100 // small\u{2028}brush 40 // wide\u{2029}pixel 4\r"
@@ -83,14 +104,30 @@ test "a lone carriage return, U+2028 and U+2029 each end a line" with scenarios 
   expect printed == whole_report("line-endings")
 }
 
+test "a comment runs on past a form feed, a vertical tab and U+0085" with scenarios {
+  text = "wall 600 400 // hall\u{c}door left 0 width 100 height 300\n"
+    + "pixel 5 // coarse\u{b}zoom 3\u{85}zoom 4\n"
+  printed = report_for(text)
+  expect printed.contains("at zoom 2\n") and printed.contains("openings     0.000 m2")
+  expect printed == whole_report("other-separators")
+}
+
 test "a folder that can't be made exits with 3" with scenarios {
-  with_plan("wall 200 200", () => { expect run_command("plan plan/out").exit_code == 3 })
+  with_plan("wall 600 400\n", () => {
+    result = run_command("plan plan/out")
+    expect result.exit_code == 3 and result.stdout == "" and result.stderr.contains("plan")
+  })
 }
 
 test "a mistake in the plan exits with 1" with scenarios {
-  with_plan("wall 600 300\ncell", () => {
+  (line, message) = each(
+    ("cell", "expected: cell SIDE"),
+    ("colors #abcdef #ABCDEF\n", "the two colors have to differ"),
+    ("ring at 300 200 radius 100 width 201 strength 50\n", "its width is over twice its radius"),
+  )
+  with_plan("wall 600 400\n{line}", () => {
     expect run_command("plan out")
-      == CommandResult { exit_code: 1, stderr: "mural: line 2: expected: cell SIDE\n" }
+      == CommandResult { exit_code: 1, stderr: "mural: line 2: {message}\n" }
   })
 }
 

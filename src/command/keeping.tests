@@ -50,6 +50,19 @@ test "any number of warps may be kept" with scenarios {
   expect printed == whole_report("two-kept")
 }
 
+test "a kept warp that's too strong by itself is weakened, and a warp at 0 isn't" with scenarios {
+  printed = report_for("""
+    wall 900 300
+    cell 100
+    brush 30
+    swell at 150 150 radius 120 strength 120 keep
+    twist at 400 150 radius 100 degrees 0
+    pinch at 750 150 radius 140 strength 130 keep
+    """)
+  expect changes_in(printed) == ["line 4: swell from 120% to 98%", "line 6: pinch from 130% to 91%"]
+  expect printed == whole_report("kept-too-strong")
+}
+
 test "a warp that's far from the kept one is eased too" with scenarios {
   text = """
     wall 2000 1000

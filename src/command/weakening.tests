@@ -30,6 +30,12 @@ fn three_warps(swell: Int, pinch: Int) -> Text {
     """
 }
 
+test "a fold that's all inside one cell is eased" with scenarios {
+  printed = report_for("wall 600 500\ncell 100\nbrush 40\nswell at 250 250 radius 20 strength 110")
+  expect changes_in(printed) == ["line 4: swell from 110% to 96%"]
+  expect printed == whole_report("small-fold")
+}
+
 const spiral = "wall 600 400\ntwist at 300 200 radius 95 degrees 1500"
 
 test "a spiral that's thinner than the brush is eased" with scenarios {
