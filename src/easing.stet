@@ -6,6 +6,7 @@ import ./blame
 import ./board { Point }
 import ./flaws { Flaw, Offender }
 import ./plan { Plan }
+import ./steps { is_step, step_below }
 import ./survey { Measured }
 import ./tracing { Tracing }
 import ./warps { Strength, Warp }
@@ -32,20 +33,17 @@ fn Eased.new(asked: Warp) -> Eased { Eased { asked, strength: asked.strength, re
 
 pub fn Eased.warp(self) -> Warp { Warp { ..@asked, strength: @strength } }
 
-// Each step takes off a sixteenth. A bisection would be quicker, but flaws come and go as a warp
-// weakens, so it could pass over the strong end of what can be painted.
 fn Eased.weaken(edit self, fault: Fault) {
   require @strength != 0
 
   claim @asked == old @asked
   claim @strength.abs() < (old @strength).abs()
-  claim @strength == old @strength * 15 / 16
+  claim @strength == step_below(old @strength)
   claim identical(@reason, Reason { strength: old @strength, flaw: fault.flaw, place: fault.place })
 
-  proof next_is_step(@strength, @asked.strength)
+  proof steps.next_is_step(@strength, @asked.strength)
   @reason = Reason { strength: @strength, flaw: fault.flaw, place: fault.place }
-  step = @strength.abs().ceil_div(16)
-  @strength += if @strength > 0 { -step } else { step }
+  @strength = steps.weakened(@strength)
 }
 
 // `plan` has the warps at their eased strengths, and the rest is what comes of those.
@@ -107,23 +105,6 @@ spec fn Drafts.lead(self, from: Plan, to: Plan) -> Bool {
 spec fn is_as_strong_as(plan: Plan, draft: Plan) -> Bool {
   plan.warps.size == draft.warps.size
     and every index, warp in plan.warps { warp.strength.abs() >= draft.warps[index].strength.abs() }
-}
-
-// A warp goes through this strength, if it starts at `from` and is weakened for long enough.
-spec fn is_step(strength: Int, from: Int) -> Bool {
-  claim if result { strength.abs() <= from.abs() }
-  decreases from.abs()
-
-  strength == from or (from != 0 and is_step(strength, from * 15 / 16))
-}
-
-proof fn next_is_step(strength: Int, from: Int) {
-  require is_step(strength, from)
-
-  claim is_step(strength * 15 / 16, from)
-  decreases from.abs()
-
-  if strength != from { next_is_step(strength, from * 15 / 16) }
 }
 
 // This ends because every round weakens some warp, and the plain board has no flaws.

@@ -19,7 +19,7 @@ spec fn has_no_room(plan: Plan, index: Int, eased: Eased) -> Bool {
 spec fn is_explained(plan: Plan, index: Int, eased: Eased) -> Bool {
   if eased.reason is some(reason) {
     is_step(reason.strength, eased.asked.strength)
-      and reason.strength * 15 / 16 == eased.strength
+      and step_below(reason.strength) == eased.strength
       and is_first_fault(with_strength(plan, index, reason.strength), reason.flaw, reason.place)
   }
 }
