@@ -113,7 +113,7 @@ test "the plain board has no offenders at the smallest cell that's accepted" (
   for cell in brush..brush + 3 * pixel {
     text = "wall {width * 13} 50\npixel {pixel}\nbrush {brush}\ncell {cell}"
     asked = plan.parse(text) catch plan.Mistake(_) { continue }
-    expect inspect(asked, []).offenders.is_empty()
+    expect inspect(asked).offenders.is_empty()
     accepted += 1
   }
 

@@ -79,7 +79,7 @@ fn change_to(eased: Eased) -> Text? {
     :twist => ("twist", " degrees")
   }
 
-  harm = match reason.flaw {
+  harm = match reason.fault.flaw {
     :folded => "folded a cell over"
     :narrow(width) => "left a cell {width} mm wide"
     :crushed => "crushed a cell to nothing"
@@ -87,7 +87,7 @@ fn change_to(eased: Eased) -> Text? {
     :thin => "drew a cell out thinner than the brush"
   }
 
-  place = "{reason.place.x.to_fixed(0)} {reason.place.y.to_fixed(0)}"
+  place = "{reason.fault.place.x.to_fixed(0)} {reason.fault.place.y.to_fixed(0)}"
   """
       line {warp.line}: {name} from {warp.strength}{unit} to {eased.strength}{unit}
         at {reason.strength}{unit} it {harm}, near {place}

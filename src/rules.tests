@@ -201,8 +201,8 @@ fn check_no_room(asked: Plan) {
     wall = wall_with(outcome.plan, index, next)
     expect reason.strength == next
     expect wall.offenders().entry_list().first() is some(first)
-      and reason.flaw == first.value
-      and wall.shown_at(reason.place) == first.key
+      and reason.fault.flaw == first.value
+      and wall.shown_at(reason.fault.place) == first.key
   }
 }
 

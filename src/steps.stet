@@ -32,4 +32,24 @@ pub fn weakened(strength: Strength) -> Strength {
   if strength > 0 { strength - loss } else { strength + loss }
 }
 
+// Returns the step that comes just before this one, or none if it's the first.
+pub fn above(strength: Strength, from: Strength) -> Strength? {
+  proved require is_step(strength, from)
+
+  claim (result is none) == (strength == from)
+  claim if result is some(step) { is_step(step, from) and step_below(step) == strength }
+
+  if strength == from { return none }
+  var step = from
+  while weakened(step) != strength {
+    invariant is_step(step, from) and is_step(strength, step) and step != strength
+
+    proof next_is_step(step, from)
+    step = weakened(step)
+  }
+
+  step
+}
+
 expect [120, 112, 1, -100].map(strength => Int(weakened(strength))) == [112, 105, 0, -93]
+expect above(105, 120) == 112 and above(0, -100) == -1 and above(120, 120) is none
