@@ -54,12 +54,9 @@ fn crossing(plan: Plan, from: Corner, to: Corner) -> Point {
   (x, y) = (min(from.x, to.x), min(from.y, to.y))
   near = if from.x == to.x { plan.center_of(x - 1, y) } else { plan.center_of(x, y - 1) }
   far = plan.center_of(x, y)
-  share = share_before_line(source_of(plan, near), source_of(plan, far), plan.cell)
+  (near_source, far_source) = (warps.source_of(plan.warps, near), warps.source_of(plan.warps, far))
+  share = share_before_line(near_source, far_source, plan.cell)
   near + (far - near).scale((share * steps_per_pixel).round() / steps_per_pixel)
-}
-
-fn source_of(plan: Plan, point: Point) -> Point {
-  warps.trace_back(plan.warps, point, (_, _) => {})
 }
 
 // Returns how much of the way from one point of the plain board to another comes before the line

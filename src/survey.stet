@@ -107,7 +107,7 @@ fn Measured.measure_width(edit self, plan: Plan, margin: Int) {
   plain_width = (plan.cell / plan.pixel - 1) / 2 * 2 + 1
   if traced_width >= plain_width or not reaches_border(plan, margin, @shape) { return }
   whole = overhang.follow(@shape, plain_width, (x, y) => {
-    source = warps.trace_back(plan.warps, plan.center_of(x, y), (_, _) => {})
+    source = warps.source_of(plan.warps, plan.center_of(x, y))
     board.cell_at(source, plan.cell) == @cell
   })
 

@@ -40,8 +40,13 @@ pub spec fn acts_on(warps: [Warp], index: Int, point: Point) -> Bool {
   warps.get(index) is some(warp) and warp.reaches(undone(warps, index + 1, point))
 }
 
-// Returns where on the plain board this point of the wall came from, and passes `visit` the index
-// and effect of each warp on the way. The warps are applied in order, so they're undone in reverse.
+// Returns where on the plain board this point of the wall came from.
+pub fn source_of(warps: [Warp], point: Point) -> Point {
+  trace_back(warps, point, (_, _) => {})
+}
+
+// Returns the point's source, and passes `visit` the index and effect of each warp on the way. The
+// warps are applied in order, so they're undone in reverse.
 pub fn trace_back(warps: [Warp], point: Point, visit: fn(Size, Effect)) -> Point {
   claim identical(result, undone(warps, 0, point))
 

@@ -5,10 +5,6 @@ fn warp(kind: Kind, strength: Strength) -> Warp {
   Warp { line: 1, kind, x: 1000, y: 500, radius: 100, strength }
 }
 
-fn source_of(warps: [Warp], point: Point) -> Point {
-  trace_back(warps, point, (_, _) => {})
-}
-
 // Returns whether the warps take the first offset from the center back to the second.
 fn came_from(warps: [Warp], now: (F64, F64), before: (F64, F64)) -> Bool {
   source = source_of(warps, Point { x: 1000.0 + now.0, y: 500.0 + now.1 })
