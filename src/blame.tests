@@ -1,18 +1,10 @@
-import ./flaws
+import ./inspection { inspect }
 import ./plan
-import ./survey
-import ./tracing
 
 // Returns the indexes of the warps that are blamed for any cell.
 fn blamed(warp_lines: [Str]) -> List<Int> {
   asked = plan.parse("wall 600 500\ncell 100\nbrush 40\n{warp_lines.join("\n")}")
-  traced = tracing.trace(asked)
-  var culprits = Set<Int>()
-  for offender in flaws.find(asked, traced, survey.measure(asked, traced)) {
-    culprits.add(culprit(asked, offender))
-  }
-
-  culprits.keys().sorted()
+  Set.of(inspect(asked).offenders.map(offender => Int(culprit(asked, offender)))).keys().sorted()
 }
 
 test "a gentle warp isn't blamed for a harsh one that it overlaps, in either order" {
@@ -51,8 +43,7 @@ test "so is a cell that's drawn out thin" {
     twist at 300 200 radius 95 degrees 900
     twist at 240 40 radius 10 degrees 3000
     """)
-  traced = tracing.trace(asked)
-  offenders = flaws.find(asked, traced, survey.measure(asked, traced))
+  offenders = inspect(asked).offenders
   expect offenders.map(each => (each.flaw, culprit(asked, each))) == [(:thin, 0), (:thin, 0)]
 }
 

@@ -1,12 +1,10 @@
+import ./inspection { Inspection, inspect }
 import ./plan
 import ./samples { Sample }
-import ./survey
-import ./tracing
 
 fn flaws_with(warp_lines: Str) -> List<Flaw> {
   asked = plan.parse("wall 500 500\ncell 100\n{warp_lines}")
-  traced = tracing.trace(asked)
-  find(asked, traced, survey.measure(asked, traced)).map(offender => offender.flaw)
+  inspect(asked).offenders.map(offender => offender.flaw)
 }
 
 test "gentle warps leave no flaws" {
@@ -44,8 +42,8 @@ test "a tight twist on a corner merges cells that are still wide" {
 
 test "the brush may miss exactly ten times the square of the plan's width, and no more" {
   asked = plan.parse("wall 200 200\nbrush 20")
-  traced = tracing.trace(asked)
-  cell = survey.measure(asked, traced)[0]
+  Inspection { traced, cells, .. } = inspect(asked)
+  cell = cells[0]
   expect find(asked, traced, [Measured { ..cell, thin_area: 4000 }]) == []
   expect find(asked, traced, [Measured { ..cell, thin_area: 4001 }]).map(each => each.flaw)
     == [:thin]
@@ -53,12 +51,11 @@ test "the brush may miss exactly ten times the square of the plan's width, and n
 
 test "a cell that has another flaw isn't called thin" (sample: Sample) {
   asked = sample.plan()
-  traced = tracing.trace(asked)
-  cells = survey.measure(asked, traced)
+  Inspection { traced, cells, offenders, .. } = inspect(asked)
   all_thin = find(asked, traced, cells.map(each => Measured { ..each, thin_area: 1_000_000 }))
   flaws = Map.of(all_thin, each => (each.measured.cell, each.flaw))
   expect flaws.size == cells.size
-  for each in find(asked, traced, cells) { expect flaws[each.measured.cell] == each.flaw }
+  for each in offenders { expect flaws[each.measured.cell] == each.flaw }
 }
 
 test "a flaw that's all behind a window doesn't count" {

@@ -3,11 +3,10 @@ import ./blame
 import ./board { Cell, Paint }
 import ./easing
 import ./flaws { Flaw }
+import ./inspection { inspect }
 import ./picture
 import ./plan { Plan }
 import ./samples { Overhang, Rivals, Sample, Spiral }
-import ./survey
-import ./tracing
 import ./wall_model { Wall }
 import ./warp_model { Step }
 import ./warps { Warp }
@@ -29,7 +28,7 @@ test "cells are measured as the model says" (sample: Sample) { check_measures(sa
 test "so are the cells of a spiral" (spiral: Spiral) { check_measures(spiral.plan()) }
 
 fn check_measures(asked: Plan) {
-  cells = survey.measure(asked, tracing.trace(asked))
+  cells = inspect(asked).cells
   wall = Wall.of(asked)
   modeled = wall.cells()
   expect Set.of(cells.map(each => each.cell)) == Set.of(modeled.keys())
@@ -78,8 +77,7 @@ fn check_cuts(asked: Plan) {
 }
 
 fn offending_cells(plan: Plan) -> Set<Cell> {
-  traced = tracing.trace(plan)
-  Set.of(flaws.find(plan, traced, survey.measure(plan, traced)).map(each => each.measured.cell))
+  Set.of(inspect(plan).offenders.map(each => each.measured.cell))
 }
 
 type Turn = Int where -180 <= it <= 180
@@ -88,7 +86,7 @@ test "turning the whole board leaves each cell as wide as it was" (sample: Sampl
   var turned = sample.plan()
   turned.cell = 4 * turned.cell
   turned.warps = [Warp { line: 1, kind: :twist, x: 0, y: 0, radius: 1_000_000, strength: degrees }]
-  for each in survey.measure(turned, tracing.trace(turned)) {
+  for each in inspect(turned).cells {
     // A brush is centered on a pixel, and is an odd number of them wide.
     expect (each.width - turned.cell).abs() < 4 * turned.pixel
   }
@@ -97,8 +95,7 @@ test "turning the whole board leaves each cell as wide as it was" (sample: Sampl
 // Returns the program's blame for one round, after checking it against the model. The model can't
 // choose for itself, since rounding decides between two warps that squeeze a cell equally.
 fn checked_blame(wall: Wall) -> List<Size> {
-  traced = tracing.trace(wall.plan)
-  offenders = flaws.find(wall.plan, traced, survey.measure(wall.plan, traced))
+  offenders = inspect(wall.plan).offenders
   expect Map.of(offenders, each => (each.measured.cell, each.flaw)) == wall.offenders()
   cells = wall.cells()
   offenders.map(offender => {
