@@ -4,6 +4,28 @@ import ./helpers { AnyKind }
 import ./pattern_model { PaperLine }
 import ./plan { Plan }
 
+// A warp as a plan spells it, in millimeters. Only a ring has a width.
+data WarpLine {
+  kind: AnyKind,
+  x: Int,
+  y: Int,
+  radius: Int,
+  width: Int = 0,
+  strength: Int,
+  is_kept: Bool = false,
+}
+
+fn WarpLine.text(self) -> Text {
+  rest = match @kind {
+    :swell | :pinch => "strength {@strength}"
+    :ring => "width {@width} strength {@strength}"
+    :twist => "degrees {@strength}"
+  }
+
+  ending = if @is_kept { " keep" } else { "" }
+  "{@kind.name} at {@x} {@y} radius {@radius} {rest}{ending}"
+}
+
 type PixelSide = Int where 1 <= it <= 10
 type WallWidth = Int where 10 <= it <= 400
 type WallHeight = Int where 10 <= it <= 300
@@ -52,7 +74,7 @@ pub fn Sample.text(self) -> Text {
     "cell {smallest_cell + @mm(@spare)}",
   ]
   for opening in @openings { lines.push(@opening_line(opening)) }
-  for warp in @warps { lines.push(@warp_line(warp)) }
+  for warp in @warps { lines.push(@warp_line(warp).text()) }
   lines.join("\n")
 }
 
@@ -67,17 +89,17 @@ fn Sample.opening_line(self, opening: SampleOpening) -> Text {
   "{start} width {width} height {height}"
 }
 
-fn Sample.warp_line(self, warp: SampleWarp) -> Text {
+fn Sample.warp_line(self, warp: SampleWarp) -> WarpLine {
   radius = @mm(warp.radius)
-  rest = match warp.kind {
-    :swell | :pinch => "strength {warp.strength.abs()}"
-    :ring => "width {max(2 * radius * warp.tube / 100, 1)} strength {warp.strength.abs()}"
-    :twist => "degrees {warp.strength}"
+  WarpLine {
+    kind: warp.kind,
+    x: @mm(@width) * warp.x / 100,
+    y: @mm(@height) * warp.y / 100,
+    radius,
+    width: max(2 * radius * warp.tube / 100, 1),
+    strength: if warp.kind == :twist { warp.strength } else { warp.strength.abs() },
+    is_kept: warp.is_kept,
   }
-
-  center = "{@mm(@width) * warp.x / 100} {@mm(@height) * warp.y / 100}"
-  ending = if warp.is_kept { " keep" } else { "" }
-  "{warp.kind.name} at {center} radius {radius} {rest}{ending}"
 }
 
 type SpiralCell = Int where 22 <= it <= 30
@@ -104,15 +126,16 @@ pub fn Spiral.plan(self) -> Plan { plan.parse(@text()) }
 pub fn Spiral.text(self) -> Text {
   cell = @cell * @pixel
   height = cell - cell * @cut_top / 200
-  center = "{cell} {cell / 2}"
   degrees = @quarter_turns * if @is_clockwise { -90 } else { 90 }
+  twist = WarpLine { kind: :twist, x: cell, y: cell / 2, radius: cell / 2, strength: degrees }
+  kind: AnyKind = if @is_pinched { :pinch } else { :swell }
   var lines: List<Text> = [
     "wall {2 * cell - cell * @cut_right / 100} {height}",
     "pixel {@pixel}",
     "brush {@brush * @pixel / 10}",
     "cell {cell}",
-    "twist at {center} radius {cell / 2} degrees {degrees}",
-    "{if @is_pinched { "pinch" } else { "swell" }} at {center} radius {cell} strength {@strength / 2}",
+    twist.text(),
+    WarpLine { ..twist, kind, radius: cell, strength: @strength / 2 }.text(),
   ]
   if @door is some(left) {
     lines.push("door left {cell * left * 3 / 400} width {cell / 4} height {height * 2 / 3}")
@@ -132,20 +155,11 @@ pub data Rivals { warps: [Rival; 3] }
 
 pub fn Rivals.plan(self) -> Plan {
   lines = @warps.map(warp => {
-    place = "at {10 + warp.x} {8 + warp.y} radius {warp.radius}"
-    ending = if warp.is_kept { " keep" } else { "" }
-    "{warp.kind.name} {place} {words_before_strength(warp.kind, 8)} {warp.strength}{ending}"
+    Rival { kind, x, y, radius, strength, is_kept } = warp
+    WarpLine { kind, x: 10 + x, y: 8 + y, radius, width: 8, strength, is_kept }.text()
   })
 
   plan.parse("wall 20 16\npixel 1\nbrush 3\ncell 6\n{lines.join("\n")}")
-}
-
-fn words_before_strength(kind: AnyKind, ring_width: Int) -> Text {
-  match kind {
-    :swell | :pinch => "strength"
-    :ring => "width {ring_width} strength"
-    :twist => "degrees"
-  }
 }
 
 type Side = left | right | bottom | top
@@ -167,22 +181,23 @@ pub data Overhang {
 
 pub fn Overhang.plan(self) -> Plan {
   (along, away) = (@along * 12 / 100, 8 + @radius)
-  center = match @side {
-    :left => "{-away} {along}"
-    :right => "{12 + away} {along}"
-    :bottom => "{along} {-away}"
-    :top => "{along} {12 + away}"
+  (x, y) = match @side {
+    :left => (-away, along)
+    :right => (12 + away, along)
+    :bottom => (along, -away)
+    :top => (along, 12 + away)
   }
 
-  rest = words_before_strength(@kind, 2)
   degrees = if @is_clockwise { -@degrees } else { @degrees }
+  twist = WarpLine { kind: :twist, x: 6, y: -12, radius: 40, strength: degrees, is_kept: @is_kept }
+  beyond = WarpLine { kind: @kind, x, y, radius: @radius, width: 2, strength: @strength }
   plan.parse("""
     wall 12 12
     pixel 1
     brush 5
     cell 6
-    twist at 6 -12 radius 40 degrees {degrees}{if @is_kept { " keep" } else { "" }}
-    {@kind.name} at {center} radius {@radius} {rest} {@strength}
+    {twist.text()}
+    {beyond.text()}
     """)
 }
 

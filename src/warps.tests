@@ -109,16 +109,16 @@ type Near = Int where -12 <= it <= 12
 type Extent = Int where 1 <= it <= 30
 type Signed = Int where -600 <= it <= 600
 
-data Sample { kind: AnyKind, x: Near, y: Near, radius: Extent, width: Extent, strength: Signed }
+data AnyWarp { kind: AnyKind, x: Near, y: Near, radius: Extent, width: Extent, strength: Signed }
 
-test "several warps are undone as the model says" (samples: [Sample; 4]) {
-  warps = samples.map(sample => Warp {
+test "several warps are undone as the model says" (drawn: [AnyWarp; 4]) {
+  warps = drawn.map(each => Warp {
     line: 1,
-    kind: sample.kind.of_width(min(sample.width, 2 * sample.radius)),
-    x: sample.x,
-    y: sample.y,
-    radius: sample.radius,
-    strength: if sample.kind == :twist { sample.strength } else { sample.strength.abs() },
+    kind: each.kind.of_width(min(each.width, 2 * each.radius)),
+    x: each.x,
+    y: each.y,
+    radius: each.radius,
+    strength: if each.kind == :twist { each.strength } else { each.strength.abs() },
   })
 
   for x in -12..=12 {
