@@ -37,7 +37,7 @@ test "a narrow cell is blamed on what squeezes all of it, and not on a small, sh
   ]) == [1]
 }
 
-test "so is a cell that's drawn out thin" {
+test "a thin cell is blamed on what draws all of it out, and not on a small, sharp twist" {
   asked = plan.parse("""
     wall 600 400
     twist at 300 200 radius 95 degrees 900

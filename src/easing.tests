@@ -63,7 +63,7 @@ test "a kept warp that can be painted alone loses nothing to a decoration, befor
   expect strengths_of([decoration, kept])[1] == 70
 }
 
-test "nor to one that's more than a cell beyond the wall's edge" {
+test "a kept warp loses nothing to an ordinary one that's more than a cell off the wall" {
   [twist, swell] = strengths_of([
     "twist at 400 0 radius 500 degrees 200 keep",
     "swell at 1005 125 radius 300 strength 60",

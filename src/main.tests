@@ -131,7 +131,7 @@ test "a mistake in the plan exits with 1" with scenarios {
   })
 }
 
-test "so does an overlap that's too wide or too narrow" with scenarios {
+test "an overlap that's too wide or too narrow exits with 1" with scenarios {
   with_plan("wall 1000 800\npaper 500 400 overlap {each("202", "9\npixel 5")}", () => {
     result = run_command("plan out")
     expect result.exit_code == 1 and result.stdout == ""
@@ -139,7 +139,7 @@ test "so does an overlap that's too wide or too narrow" with scenarios {
   })
 }
 
-test "so does a keep that's out of place" with scenarios {
+test "a keep that's out of place exits with 1" with scenarios {
   kept = "swell at 300 500 radius 200 strength 30 keep"
   (lines, message) = each(
     ("door left 0 width 200 height 600 keep", "line 2: expected: door left X width W height H"),

@@ -25,7 +25,10 @@ test "the wall is painted as the model says, and no cell offends" (sample: Sampl
 }
 
 test "cells are measured as the model says" (sample: Sample) { check_measures(sample.plan()) }
-test "so are the cells of a spiral" (spiral: Spiral) { check_measures(spiral.plan()) }
+
+test "a spiral's cells are measured as the model says" (spiral: Spiral) {
+  check_measures(spiral.plan())
+}
 
 fn check_measures(asked: Plan) {
   cells = inspect(asked).cells
@@ -132,7 +135,9 @@ test "the model's offenders are found, and only warps that touch them are blamed
   _ = checked_blame(Wall.of(sample.plan()))
 }
 
-test "so they are where cells run far past the wall's edge" (overhang: Overhang) {
+test "cells that run far past the wall's edge are found and blamed as the model says" (
+  overhang: Overhang,
+) {
   _ = checked_blame(Wall.of(overhang.plan()))
 }
 
@@ -140,8 +145,13 @@ test "each warp is weakened in the rounds that blame it, and gets back what fits
   check_rounds(sample.plan())
 }
 
-test "so are the warps of a spiral" (spiral: Spiral) { check_rounds(spiral.plan()) }
-test "so are warps that compete" (rivals: Rivals) { check_rounds(rivals.plan()) }
+test "a spiral's warps are weakened and given back as the model says" (spiral: Spiral) {
+  check_rounds(spiral.plan())
+}
+
+test "warps that compete are weakened and given back as the model says" (rivals: Rivals) {
+  check_rounds(rivals.plan())
+}
 
 // Easing one warp moves the cells of the others, so a warp may come to touch an offender only in a
 // later round.
@@ -185,8 +195,13 @@ test "no warp has room for a stronger step, and its reason is the next one's fir
   check_no_room(sample.plan())
 }
 
-test "nor has a spiral's" (spiral: Spiral) { check_no_room(spiral.plan()) }
-test "nor have warps that compete" (rivals: Rivals) { check_no_room(rivals.plan()) }
+test "a spiral's warps end with true reasons, and no room for a step" (spiral: Spiral) {
+  check_no_room(spiral.plan())
+}
+
+test "warps that compete end with true reasons, and no room for a step" (rivals: Rivals) {
+  check_no_room(rivals.plan())
+}
 
 fn check_no_room(asked: Plan) {
   outcome = easing.ease(asked)

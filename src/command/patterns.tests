@@ -114,15 +114,15 @@ test "the saved patterns are the model's" (sample: Sample, paper: SamplePaper, f
   check_patterns(sample.text(), paper.line(sample.pixel), format)
 }
 
-test "so are a spiral's patterns" (twisted: Spiral, paper: SamplePaper) with scenarios {
+test "a spiral's patterns are the model's" (twisted: Spiral, paper: SamplePaper) with scenarios {
   check_patterns(twisted.text(), paper.line(twisted.pixel), :svg)
 }
 
-test "so are those of a cell that's in pieces" (split: Split, paper: SamplePaper) with scenarios {
+test "a split cell's patterns are the model's" (split: Split, paper: SamplePaper) with scenarios {
   check_patterns(split.text(), paper.line(1), :svg)
 }
 
-test "so are those of a wall that's partly plain, at the least and the most overlap"
+test "a partly plain wall's patterns are the model's, at the least and the most overlap"
     with scenarios {
   text = """
     wall 161 95

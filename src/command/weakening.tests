@@ -47,7 +47,7 @@ test "a spiral that's thinner than the brush is eased" with scenarios {
   expect printed == whole_report("spiral")
 }
 
-test "so is a clockwise spiral around a corner" with scenarios {
+test "a clockwise spiral around a corner is eased" with scenarios {
   with_plan("wall 800 800\ntwist at 400 400 radius 200 degrees -720", () => {
     expect run_command("plan out").stdout.contains("""
       Cells: 16, from 94 to 198 mm wide, of which edges cut 0
@@ -91,7 +91,7 @@ test "a swell that was blamed for its neighbor's flaw gets back what fits" with 
   expect printed == whole_report("swell-regains")
 }
 
-test "so does a twist that gave way to a kept swell in vain" with scenarios {
+test "a twist that gave way to a kept swell in vain gets back what fits" with scenarios {
   text = on_hall_wall([
     "swell at 700 500 radius 380 strength 80 keep",
     "twist at 700 500 radius 390 degrees -100",
@@ -102,7 +102,7 @@ test "so does a twist that gave way to a kept swell in vain" with scenarios {
   expect printed == whole_report("twist-regains")
 }
 
-test "so does a kept pinch, once the swell over it has all its strength back" with scenarios {
+test "a kept pinch gets back what fits, once the swell over it is restored" with scenarios {
   text = on_hall_wall([
     "swell at 500 500 radius 350 strength 30",
     "pinch at 500 500 radius 350 strength 100 keep",
