@@ -130,26 +130,33 @@ fn paintwork(picture: Picture, palette: Palette) -> Html {
 const full_path_bytes = 3_000_000
 const gap_bytes = 8192
 
-// Joins the elements, and leaves such a gap whenever they've added up to a full path.
+// The bytes that have been written since the last gap.
+type Held { bytes: Int = 0 }
+
+// Counts these bytes, and returns the spaces to write after them, which are mostly none.
+fn Held.gap_after(edit self, bytes: Int) -> Text {
+  @bytes += bytes
+  if @bytes < full_path_bytes { return "" }
+  @bytes = 0
+  " ".repeat(gap_bytes)
+}
+
 pub fn with_gaps(elements: [Html]) -> Html {
-  var joined: Html = "", held = 0
+  var joined: Html = "", held = Held {}
   for element in elements {
     joined.add(element)
-    held += element.text().size
-    if held < full_path_bytes { continue }
-    joined.add("{" ".repeat(gap_bytes)}")
-    held = 0
+    joined.add("{held.gap_after(element.text().size)}")
   }
 
   joined
 }
 
+// A layer has only a few paths, so their tags needn't be counted.
 fn layer(picture: Picture, palette: Palette, paint: Paint) -> List<Html> {
-  var paths = List<Html>()
+  var paths = List<Html>(), held = Held {}
   for path in strips(picture, paint, full_path_bytes) {
-    gap = " ".repeat(if path.size >= full_path_bytes { gap_bytes } else { 0 })
     paths.push("""
-      <path class="{paint.name}" fill="{fill(palette, paint)}" d="{path}"/>{gap}
+      <path class="{paint.name}" fill="{fill(palette, paint)}" d="{path}"/>{held.gap_after(path.size)}
 
       """)
   }

@@ -6,6 +6,12 @@ expect strips(sketch(["##.#", ".o#."]), :first, 99) == ["M0 0h2v1H0zM3 0h1v1H3zM
 expect strips(sketch(["#", "#", "#"]), :first, 20)
   == ["M0 0h1v1H0zM0 1h1v1H0z", "M0 1h1v1H0zM0 2h1v1H0z"]
 
+test "a gap is left each time that the bytes since the last one fill a path" {
+  var held = Held {}
+  sizes = [2_999_999, 1, 2_999_999, 5_000_000, 3_000_000, 1]
+  expect sizes[..].map(size => held.gap_after(size).size) == [0, 8192, 0, 8192, 8192, 0]
+}
+
 expect [1, 10, 11, 1000, 1200, 2400].map(length => guide_spacing(length))
   == [1, 1, 2, 100, 200, 500]
 
