@@ -6,7 +6,7 @@ import ./dots { Dot }
 import ./panels { Panel }
 import ./patterns { Pattern }
 import ./strokes { Stroke }
-import ./svg { guide_color }
+import ./svg { capital_width, guide_color }
 
 const line_width = 0.4
 
@@ -83,8 +83,10 @@ fn Page.cross(self, cross: Cross) -> Html {
 
 const largest_font = 8.0
 
-// The name and the place are fitted separately, so that a narrow sheet's name can still be read. A
-// bold capital is at most 1.1 times as wide as its font's size, and the place averages under 0.7.
+// On average, a character of a sheet's place is under this many times as wide as its font's size.
+const place_character_width = 0.7
+
+// The name and the place are fitted separately, so that a narrow sheet's name can still be read.
 fn Page.title(self) -> Html {
   name = @sheet.name()
   place = svg.place_on_wall(@sheet, @pixel)
@@ -92,8 +94,8 @@ fn Page.title(self) -> Html {
   margin = min(width, height) / 10.0
   room = width - 2.0 * margin
   font = min(largest_font, height / 10.0)
-  name_font = min(2.0 * font, room / (1.1 * F64(name.size)))
-  place_font = min(font, room / (0.7 * F64(place.size)))
+  name_font = min(2.0 * font, room / (capital_width * F64(name.size)))
+  place_font = min(font, room / (place_character_width * F64(place.size)))
   baseline = margin + name_font
   """
     <text x="{mm(margin)}" y="{mm(baseline)}" font-size="{name_font}" font-weight="bold">{name}</text>

@@ -10,6 +10,10 @@ import ./plan { Palette, Plan }
 
 pub const guide_color = "#e6007e"
 
+// A viewer chooses the font, so names are fitted by the widest bold capital, which is at most this
+// many times as wide as its font's size.
+pub const capital_width = 1.1
+
 pub fn design(plan: Plan, picture: Picture) -> Text {
   document(picture.width, picture.height(), 1, paintwork(picture, plan.palette))
 }
@@ -34,13 +38,15 @@ fn key_to(plan: Plan, picture: Picture, panels: [Panel], whole_side: Int) -> Tex
   for panel in panels {
     area = panel.area
 
-    // A panel clips its name, and those at the top and the right may be narrow.
-    widest = F64(area.width()) / (1.1 * F64(panel.name().size) + 0.5)
+    // A panel clips its name, and those at the top and the right may be narrow. The name has a
+    // quarter of its font's size to spare on each side.
+    widest = F64(area.width()) / (capital_width * F64(panel.name().size) + 0.5)
     size = min(font, min(widest, F64(area.height()) / 1.5))
+    baseline = size * 1.1  // This leaves room above the capitals for the frame and their outline.
     outlines.push("""
       <svg x="{area.left}" y="{picture.height() - area.top}" width="{area.width()}" height="{area.height()}">
       <rect width="100%" height="100%" fill="none" stroke="{guide_color}" stroke-width="{size / 8.0}"/>
-      <text x="{size / 4.0}" y="{size * 1.1}" font-size="{size}" stroke="white" stroke-width="{size / 3.0}">{panel.name()}</text>
+      <text x="{size / 4.0}" y="{baseline}" font-size="{size}" stroke="white" stroke-width="{size / 3.0}">{panel.name()}</text>
       </svg>
 
       """)
