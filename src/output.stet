@@ -1,6 +1,5 @@
 // Saves a mural's files in a folder.
 import io
-import ./panels { Panel }
 import ./paper { least_overlap }
 import ./pattern_svg
 import ./patterns { Pattern }
@@ -8,6 +7,7 @@ import ./picture { Picture }
 import ./plan { Plan, max_length }
 import ./ppm
 import ./svg
+import ./tiles { Tile }
 
 pub type Format = svg | ppm
 
@@ -70,11 +70,11 @@ fn is_mural_file(name: Str) -> Bool {
   (stem, some(extension)) = name.cut('.') else return false
   if Format.from_name(extension) is none { return false }
   if stem.strip_prefix("pattern-") is some(sheet) {
-    return extension == "svg" and (sheet == "key" or panels.is_name(sheet, most_sheets))
+    return extension == "svg" and (sheet == "key" or tiles.is_name(sheet, most_sheets))
   }
 
   panel = stem.strip_prefix("panel-") else return stem == "design"
-  panels.is_name(panel, max_length)  // A panel is at least a millimeter.
+  tiles.is_name(panel, max_length)  // A panel is at least a millimeter.
 }
 
 expect ["design.ppm", "panel-A1.svg", "panel-AB12.ppm"].all(name => is_mural_file(name))
@@ -93,11 +93,11 @@ fn save_pictures(folder: Path, format: Format, plan: Plan, design: Picture) {
   for panel in plan.tiling().panels() { save_panel(folder, format, plan, design, panel) }
 }
 
-fn save_panel(folder: Path, format: Format, plan: Plan, design: Picture, panel: Panel) {
+fn save_panel(folder: Path, format: Format, plan: Plan, design: Picture, panel: Tile) {
   claim if succeeds { io.save_with(panel_path(folder, format, panel)) returned _ }
 
   // It's drawn from its own part of the design.
-  claim before svg.sheet(_, drawn, picture) {
+  claim before svg.enlarged_panel(_, drawn, picture) {
     drawn == panel and picture == design.crop(panel.area)
   }
 
@@ -105,12 +105,12 @@ fn save_panel(folder: Path, format: Format, plan: Plan, design: Picture, panel: 
 
   part = design.crop(panel.area)
   io.save_with(panel_path(folder, format, panel), add => match format {
-    :svg => add(svg.sheet(plan, panel, part))
+    :svg => add(svg.enlarged_panel(plan, panel, part))
     :ppm => ppm.write(part, plan.palette, plan.zoom, add)
   })
 }
 
-fn panel_path(folder: Path, format: Format, panel: Panel) -> Path {
+fn panel_path(folder: Path, format: Format, panel: Tile) -> Path {
   "{folder}/panel-{panel.name()}.{format.name}"
 }
 
@@ -129,4 +129,4 @@ fn save_pattern(folder: Path, plan: Plan, pattern: Pattern) {
   io.save(pattern_path(folder, pattern.sheet), pattern_svg.draw(pattern, plan.pixel))
 }
 
-fn pattern_path(folder: Path, sheet: Panel) -> Path { "{folder}/pattern-{sheet.name()}.svg" }
+fn pattern_path(folder: Path, sheet: Tile) -> Path { "{folder}/pattern-{sheet.name()}.svg" }

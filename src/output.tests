@@ -1,13 +1,13 @@
-import ./panels { Panel }
 import ./plan
 import ./rect { Rect }
+import ./tiles { Tile }
 
 // The largest wall, in the smallest panels, has this many each way.
 const most_panels = 1_000_000
 
 // This spells any column and row, even one that no wall has.
 fn file_name(column: Size, zeros: Size, number: Size, format: Format) -> Text {
-  panel = Panel { column, row: 0, area: Rect { left: 0, right: 1, bottom: 0, top: 1 } }
+  panel = Tile { column, row: 0, area: Rect { left: 0, right: 1, bottom: 0, top: 1 } }
   "panel-{panel.name().trim_suffix("1")}{"0".repeat(zeros)}{number}.{format.name}"
 }
 

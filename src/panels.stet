@@ -1,8 +1,7 @@
 // Divides the design into panels to paint from. They start at the bottom left, where the muralist
 // measures from, so the top row and the right column may be smaller.
 import ./rect { Rect }
-
-pub data Panel { column: Size, row: Size, area: Rect }
+import ./tiles { Tile }
 
 // All four are in pixels.
 pub data Tiling { width: Size, height: Size, panel_width: Size, panel_height: Size }
@@ -11,12 +10,12 @@ pub data Tiling { width: Size, height: Size, panel_width: Size, panel_height: Si
 fn Tiling.columns(self) -> Size { @width.ceil_div(@panel_width) }
 fn Tiling.rows(self) -> Size { @height.ceil_div(@panel_height) }
 
-spec fn times_covered(panels: [Panel], x: Int, y: Int) -> Int {
+spec fn times_covered(panels: [Tile], x: Int, y: Int) -> Int {
   panels.count(panel => panel.area.has(x, y))
 }
 
 // The panels cover each pixel before this column and row once, and no others.
-spec fn Tiling.covers_up_to(self, panels: [Panel], column: Int, row: Int) -> Bool {
+spec fn Tiling.covers_up_to(self, panels: [Tile], column: Int, row: Int) -> Bool {
   bottom = row * @panel_height
   left = column * @panel_width
   every x in 0..@width {
@@ -27,7 +26,7 @@ spec fn Tiling.covers_up_to(self, panels: [Panel], column: Int, row: Int) -> Boo
   }
 }
 
-pub fn Tiling.panels(self) -> List<Panel> {
+pub fn Tiling.panels(self) -> List<Tile> {
   // No pixel is missing or repeated, and no panel is empty or reaches outside the design.
   claim every x in 0..@width {
     every y in 0..@height { times_covered(result, x, y) == 1 }
@@ -37,7 +36,7 @@ pub fn Tiling.panels(self) -> List<Panel> {
     panel.area.left < panel.area.right <= @width and panel.area.bottom < panel.area.top <= @height
   }
 
-  var panels = List<Panel>()
+  var panels = List<Tile>()
   for row in 0..@rows() {
     for column in 0..@columns() {
       invariant @covers_up_to(panels, column, row)
@@ -49,35 +48,10 @@ pub fn Tiling.panels(self) -> List<Panel> {
   panels
 }
 
-fn Tiling.panel_at(self, column: Size, row: Size) -> Panel {
+fn Tiling.panel_at(self, column: Size, row: Size) -> Tile {
   left = column * @panel_width
   bottom = row * @panel_height
   right = min(left + @panel_width, @width)
   top = min(bottom + @panel_height, @height)
-  Panel { column, row, area: Rect { left, right, bottom, top } }
-}
-
-// Columns are lettered as in a spreadsheet, and rows are numbered up from the floor.
-pub fn Panel.name(self) -> Text { "{column_letters(@column)}{@row + 1}" }
-
-fn column_letters(column: Size) -> Text {
-  var letters = "", rest = column + 1
-  while rest > 0 {
-    letters = "{Char('A' + u8((rest - 1) % 26))}{letters}"
-    rest = (rest - 1) / 26
-  }
-
-  letters
-}
-
-const capitals = ascii_set_where(c => c is 'A'..='Z')
-
-// Returns true if a wall that has `count` panels each way has one of this name.
-pub fn is_name(text: Str, count: Size) -> Bool {
-  letters = text.first_bytes(text.bytes.skip(0, capitals))
-  digits = text.trim_prefix(letters)
-  number = digits.parse_digits(10) else return false
-  if letters.is_empty() or digits.starts_with("0") { return false }
-  last = column_letters(count - 1)
-  number <= count and (letters.size, letters) <= (last.size, last[..])
+  Tile { column, row, area: Rect { left, right, bottom, top } }
 }

@@ -9,15 +9,3 @@ test "every panel has a name of its own" {
   expect [25, 26, 701, 702].map(index => panels[index].name()) == ["Z1", "AA1", "ZZ1", "AAA1"]
   expect Set.of(panels.map(panel => panel.name())).size == panels.size
 }
-
-// The largest wall, in the smallest panels, has a million each way.
-type Index = Int where 0 <= it < 1_000_000
-
-// Two panels of one name would be saved in one file.
-test "a panel's column and row can be read back from its name" (column: Index, row: Index) {
-  name = Panel { column, row, area: Rect { left: 0, right: 1, bottom: 0, top: 1 } }.name()
-  letters = name.bytes.filter(byte => byte.is_letter())
-  var number = 0
-  for letter in letters { number = 26 * number + Int(letter - 'A') + 1 }
-  expect number == column + 1 and name[letters.size..] == "{row + 1}"
-}

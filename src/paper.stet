@@ -1,7 +1,7 @@
 // Lays overlapping sheets of paper over the design. They start at the bottom left and are named as
 // panels are, and the wall's edge cuts off the top row and the right column.
-import ./panels { Panel }
 import ./rect { Rect }
+import ./tiles { Tile }
 
 pub const least_overlap = 2
 
@@ -15,7 +15,7 @@ pub spec fn holds_block(area: Rect, x: Int, y: Int, width: Int, height: Int) -> 
 }
 
 // Returns the sheets that cover a design of this size, a row at a time.
-pub fn Paper.sheets(self, width: Size, height: Size) -> List<Panel> {
+pub fn Paper.sheets(self, width: Size, height: Size) -> List<Tile> {
   // Each pixel shares a sheet with the next ones across and up, so no line falls between sheets.
   claim every x in 0..width {
     every y in 0..height {
@@ -25,20 +25,20 @@ pub fn Paper.sheets(self, width: Size, height: Size) -> List<Panel> {
 
   across = stretches(width, @width, @overlap)
   up = stretches(height, @height, @overlap)
-  var sheets = List<Panel>()
+  var sheets = List<Tile>()
   for row, (bottom, top) in up {
     for column, (left, right) in across {
       invariant every done in up[..row] { has_row(sheets, across, done) }
       invariant has_row(sheets, across[..column], up[row])
 
-      sheets.push(Panel { column, row, area: Rect { left, right, bottom, top } })
+      sheets.push(Tile { column, row, area: Rect { left, right, bottom, top } })
     }
   }
 
   sheets
 }
 
-spec fn has_row(sheets: [Panel], across: [(Size, Size)], up: (Size, Size)) -> Bool {
+spec fn has_row(sheets: [Tile], across: [(Size, Size)], up: (Size, Size)) -> Bool {
   every each in across {
     any sheet in sheets {
       (sheet.area.left, sheet.area.right) == each and (sheet.area.bottom, sheet.area.top) == up

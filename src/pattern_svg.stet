@@ -3,10 +3,10 @@ import markup
 import ./board { Point }
 import ./crosses { Cross }
 import ./dots { Dot }
-import ./panels { Panel }
 import ./patterns { Pattern }
 import ./strokes { Stroke }
 import ./svg { capital_width, guide_color }
+import ./tiles { Tile }
 
 const line_width = 0.4
 
@@ -31,7 +31,7 @@ pub fn draw(pattern: Pattern, pixel: Int) -> Text {
   image.xml()
 }
 
-type Page { sheet: Panel, pixel: Int }
+type Page { sheet: Tile, pixel: Int }
 
 fn Page.width(self) -> Int { @sheet.area.width() * @pixel }
 fn Page.height(self) -> Int { @sheet.area.height() * @pixel }

@@ -1,5 +1,6 @@
 import ./helpers { number_in }
 import ./rect { Rect }
+import ./tiles { Tile }
 
 type Side = Int where 1 <= it <= 700
 type Index = Int where 0 <= it <= 800
@@ -8,7 +9,7 @@ type PixelSide = Int where 1 <= it <= 50
 test "the title fits on any sheet" (size: [Side; 2], column: Index, row: Index, pixel: PixelSide) {
   (left, bottom) = (column * size[0], row * size[1])
   area = Rect { left, right: left + size[0], bottom, top: bottom + size[1] }
-  title = Page { sheet: Panel { column, row, area }, pixel }.title().xml()
+  title = Page { sheet: Tile { column, row, area }, pixel }.title().xml()
   var taken = 0.0
   for index, line in title.lines() {
     words = line.split_in(ascii_set("<>")).list()[2]
@@ -25,7 +26,7 @@ test "a pattern has no attribute or stretch of tags that's too long for libxml2"
   set_time_limit(120s)
   area = Rect { left: 0, right: 1_000_000, bottom: 0, top: 1_000_000 }
   pattern = Pattern {
-    sheet: Panel { column: 0, row: 0, area },
+    sheet: Tile { column: 0, row: 0, area },
     outlines: [List.filled_by(550_001, at => Point { x: 999_999.25 - F64(at), y: 0.25 })],
     openings: [],
     dots: List.filled(250_000, Dot { x: 999_990, y: 5 }),

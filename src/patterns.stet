@@ -4,17 +4,17 @@ import ./board { Paint }
 import ./crosses { Cross }
 import ./dots { Dot }
 import ./outlines
-import ./panels { Panel }
 import ./paper { holds_block }
 import ./picture { Picture }
 import ./plan { Plan }
 import ./rect { Rect }
 import ./strokes { Stroke }
 import ./tracing { Tracing }
+import ./tiles { Tile }
 
 // What's drawn on one sheet of paper.
 pub data Pattern {
-  sheet: Panel,
+  sheet: Tile,
   outlines: List<Stroke>,
   openings: List<Stroke>,
   dots: List<Dot>,
@@ -79,7 +79,7 @@ pub fn draw(plan: Plan, traced: Tracing, design: Picture) -> List<Pattern> {
 }
 
 // Returns each sheet's part of the wall's strokes. A whole row is cut out first, to save time.
-fn parts_on(sheets: [Panel], whole: [Stroke], pixel: Int) -> List<List<Stroke>> {
+fn parts_on(sheets: [Tile], whole: [Stroke], pixel: Int) -> List<List<Stroke>> {
   sheets.chunks_by(sheet => sheet.row).flat_map(row => {
     (bottom, top) = (row[0].area.bottom * pixel, row[0].area.top * pixel)
     band = strokes.clipped(whole, F64(bottom), F64(top), point => point.y)

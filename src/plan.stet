@@ -2,10 +2,11 @@
 // are measured from the wall's bottom left corner.
 import codec
 import ./board { Paint, Point }
-import ./panels { Panel, Tiling }
+import ./panels { Tiling }
 import ./paper { Paper, least_overlap }
 import ./rect { Rect }
 import ./warps { Kind, Warp, max_strength }
+import ./tiles { Tile }
 
 // A kilometer is beyond any wall, and keeps every product of two lengths within an Int.
 pub const max_length = 1_000_000
@@ -121,7 +122,7 @@ pub fn Plan.tiling(self) -> Tiling {
 }
 
 // Returns all the sheets of paper that cover the wall, whether or not they need a pattern.
-pub fn Plan.sheets(self) -> List<Panel> {
+pub fn Plan.sheets(self) -> List<Tile> {
   if @paper is some(size) { size.sheets(@columns(), @rows()) } else { [] }
 }
 

@@ -3,10 +3,10 @@
 import codec
 import markup
 import ./board { Paint }
-import ./panels { Panel }
 import ./paper { Paper }
 import ./picture { Picture }
 import ./plan { Palette, Plan }
+import ./tiles { Tile }
 
 pub const guide_color = "#e6007e"
 
@@ -26,27 +26,27 @@ pub fn key(plan: Plan, picture: Picture) -> Text {
 
 // The design, with these sheets outlined and named. Upper ones come first, so that their edges
 // don't strike out the names below them.
-pub fn pattern_key(plan: Plan, picture: Picture, paper: Paper, sheets: [Panel]) -> Text {
+pub fn pattern_key(plan: Plan, picture: Picture, paper: Paper, sheets: [Tile]) -> Text {
   key_to(plan, picture, sheets.sorted_by(each => -each.row), min(paper.width, paper.height))
 }
 
-// `whole_side` is the shorter side of a panel that the wall's edge doesn't cut.
-fn key_to(plan: Plan, picture: Picture, panels: [Panel], whole_side: Int) -> Text {
+// `whole_side` is the shorter side of a tile that the wall's edge doesn't cut.
+fn key_to(plan: Plan, picture: Picture, tiles: [Tile], whole_side: Int) -> Text {
   shortest_side = min(whole_side, min(plan.columns(), plan.rows()))
   font = F64(shortest_side) / 8.0
   var outlines = List<Html>()
-  for panel in panels {
-    area = panel.area
+  for tile in tiles {
+    area = tile.area
 
-    // A panel clips its name, and those at the top and the right may be narrow. The name has a
+    // A tile clips its name, and those at the top and the right may be narrow. The name has a
     // quarter of its font's size to spare on each side.
-    widest = F64(area.width()) / (capital_width * F64(panel.name().size) + 0.5)
+    widest = F64(area.width()) / (capital_width * F64(tile.name().size) + 0.5)
     size = min(font, min(widest, F64(area.height()) / 1.5))
     baseline = size * 1.1  // This leaves room above the capitals for the frame and their outline.
     outlines.push("""
       <svg x="{area.left}" y="{picture.height() - area.top}" width="{area.width()}" height="{area.height()}">
       <rect width="100%" height="100%" fill="none" stroke="{guide_color}" stroke-width="{size / 8.0}"/>
-      <text x="{size / 4.0}" y="{baseline}" font-size="{size}" stroke="white" stroke-width="{size / 3.0}">{panel.name()}</text>
+      <text x="{size / 4.0}" y="{baseline}" font-size="{size}" stroke="white" stroke-width="{size / 3.0}">{tile.name()}</text>
       </svg>
 
       """)
@@ -60,13 +60,13 @@ fn key_to(plan: Plan, picture: Picture, panels: [Panel], whole_side: Int) -> Tex
 }
 
 // One panel, enlarged, under a grid that's labeled in millimeters on the wall.
-pub fn sheet(plan: Plan, panel: Panel, picture: Picture) -> Text {
+pub fn enlarged_panel(plan: Plan, panel: Tile, picture: Picture) -> Text {
   tiling = plan.tiling()
   longest_side = max(min(tiling.panel_width, tiling.width), min(tiling.panel_height, tiling.height))
   font = longest_side.ceil_div(50)
   margin = 5 * font
 
-  // A narrow panel's sheet still needs room for its title.
+  // A narrow panel still needs room for its title.
   width = max(picture.width, 45 * font) + 2 * margin
   document(width, picture.height() + 2 * margin, plan.zoom, """
     <rect width="100%" height="100%" fill="white"/>
@@ -77,8 +77,8 @@ pub fn sheet(plan: Plan, panel: Panel, picture: Picture) -> Text {
     """)
 }
 
-pub fn place_on_wall(panel: Panel, pixel: Int) -> Text {
-  area = panel.area
+pub fn place_on_wall(tile: Tile, pixel: Int) -> Text {
+  area = tile.area
   across = "{area.left * pixel} to {area.right * pixel} mm from the left"
   "{across}, {area.bottom * pixel} to {area.top * pixel} mm up"
 }
@@ -95,7 +95,7 @@ fn guide_spacing(length: Int) -> Int {
   }
 }
 
-fn guides(panel: Panel, pixel: Int, longest_side: Int) -> Html {
+fn guides(panel: Tile, pixel: Int, longest_side: Int) -> Html {
   spacing = guide_spacing(longest_side * pixel)
   font = F64(longest_side) / 50.0  // The longest label still fits between two guides.
   area = panel.area

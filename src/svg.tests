@@ -15,11 +15,11 @@ test "a gap is left each time that the bytes since the last one fill a path" {
 expect [1, 10, 11, 1000, 1200, 2400].map(length => guide_spacing(length))
   == [1, 1, 2, 100, 200, 500]
 
-test "a sheet's guides are where the wall's round numbers are" {
+test "a panel's guides are where the wall's round numbers are" {
   asked = plan.parse("wall 2000 2000\npixel 5\npanel 750 750\nzoom 3")
   panel = asked.tiling().panels()[4]
   blank = Picture { width: 150, rows: List.filled(150, List.filled(150, Paint.second)) }
-  text = sheet(asked, panel, blank)
+  text = enlarged_panel(asked, panel, blank)
   expect text.contains(`width="540" height="540" viewBox="0 0 180 180"`)
   expect text.contains(">B2 </tspan>750 to 1500 mm from the left, 750 to 1500 mm up<")
 
@@ -67,12 +67,12 @@ test "the key shows every panel's name on any wall" (wall: [WallSide; 2], size: 
   expect readable_names(asked) == asked.tiling().panels().map(panel => panel.name())
 }
 
-// Returns the labels under the last sheet that run into the one before. A digit is at most 0.7
+// Returns the labels under the last panel that run into the one before. A digit is at most 0.7
 // times as wide as its font's size.
 fn crowded_labels(asked: Plan) -> List<Text> {
   panels = asked.tiling().panels()
   var crowded = List<Text>(), font = 0.0, taken = -F64.infinity()
-  text = sheet(asked, panels[panels.size - 1], sketch(["#"]))
+  text = enlarged_panel(asked, panels[panels.size - 1], sketch(["#"]))
   for element in text.split('<') {
     if element.starts_with("g ") { font = number_in(element, "font-size") }
     if element.contains("middle") and element.cut('>').1 is some(label) {
@@ -86,14 +86,14 @@ fn crowded_labels(asked: Plan) -> List<Text> {
   crowded
 }
 
-test "a small sheet's labels can be told apart" {
+test "a small panel's labels can be told apart" {
   expect crowded_labels(plan.parse("wall 2200 200\npixel 10\nbrush 30\npanel 200 200")) == []
 }
 
 type PixelSide = Int where 1 <= it <= 50
 type Count = Int where 1 <= it <= 140
 
-test "a sheet's labels can be told apart at any scale" (
+test "a panel's labels can be told apart at any scale" (
   pixel: PixelSide,
   pixels: Count,
   panels: Count,
@@ -111,7 +111,7 @@ test "no picture has an attribute or a stretch of tags that's too long for libxm
   stripes = Picture { width, rows: List.filled(height, row) }
   asked = plan.parse("wall {width} {height}\npanel {width} {height}\npixel 1")
   panel = asked.tiling().panels()[0]
-  for text in [design(asked, stripes), key(asked, stripes), sheet(asked, panel, stripes)] {
+  for text in [design(asked, stripes), key(asked, stripes), enlarged_panel(asked, panel, stripes)] {
     for part in text.split('"') { expect part.size < 10_000_000 }
     for part in text.split_text(" ".repeat(8000)) { expect part.size < 10_000_000 }
   }

@@ -17,9 +17,9 @@ test "the saved panels fit back together into the saved design" with scenarios {
     design = read_ppm("out/design.ppm") else panic("there's no design")
     expect reassembled(name => read_ppm("out/panel-{name}.ppm")) == enlarged(design, zoom)
 
-    expect run_command("plan sheets").exit_code == 0
-    expect read_svg("sheets/design.svg") == design
-    expect reassembled(name => read_svg("sheets/panel-{name}.svg")) == design
+    expect run_command("plan drawn").exit_code == 0
+    expect read_svg("drawn/design.svg") == design
+    expect reassembled(name => read_svg("drawn/panel-{name}.svg")) == design
   })
 }
 
@@ -46,7 +46,7 @@ test "every panel that the report counts is saved, however many there are" with 
   })
 }
 
-test "each saved SVG frames its whole picture, and a panel is an enlarged sheet" with scenarios {
+test "each saved SVG frames its whole picture, and a panel is enlarged" with scenarios {
   with_plan("wall 200 100\npanel 100 60\nzoom 3", () => {
     expect run_command("plan out").exit_code == 0
     for (name, part) in [
@@ -65,9 +65,9 @@ test "each saved SVG frames its whole picture, and a panel is an enlarged sheet"
 test "a design that takes several paths for a color has all its pixels" with scenarios {
   with_plan("wall 1100 1000\npixel 1\nbrush 3\ncell 3\nzoom 1", () => {
     expect run_command("plan out --format ppm").exit_code == 0
-    expect run_command("plan sheets").exit_code == 0
-    expect read_file("sheets/design.svg")?.count(`class="first"`) == 2
-    expect read_svg("sheets/design.svg") == read_ppm("out/design.ppm")
+    expect run_command("plan drawn").exit_code == 0
+    expect read_file("drawn/design.svg")?.count(`class="first"`) == 2
+    expect read_svg("drawn/design.svg") == read_ppm("out/design.ppm")
   })
 }
 
