@@ -35,21 +35,25 @@ pub spec fn may_blame(plan: Plan, warp: Int, shape: Shape) -> Bool {
 pub fn culprit(plan: Plan, offender: Offender) -> Size {
   claim may_blame(plan, result, offender.measured.shape)
 
-  // Weighing a warp at every pixel of a long cell is slow, and a lone one has no rival.
-  if plan.warps.size == 1 and reaches_left_side(plan, offender.measured.shape) { return 0 }
-
-  most_responsible(strains_on(plan, offender.measured.shape), offender.flaw)
+  shape = offender.measured.shape
+  obvious_culprit(plan, shape)
+    else most_responsible(strains_on(plan, shape), offender.flaw)
     else panic("a cell that no warp touches is a plain square, which can't offend")
 }
 
-fn reaches_left_side(plan: Plan, shape: Shape) -> Bool {
-  require plan.warps.size == 1
+// This only saves time, since weighing a warp at every pixel of a long cell is slow. A lone warp
+// has no rival, so any one pixel that it reaches is enough to blame it. The left end of each span
+// is a cheap sample that usually has one. If it doesn't, as when the warp is all inside the cell,
+// this returns none, and the warp is weighed after all.
+fn obvious_culprit(plan: Plan, shape: Shape) -> Size? {
+  claim if result is some(warp) { may_blame(plan, warp, shape) }
 
-  claim if result { touches(plan, 0, shape) }
-
-  shape.rows.any(row => row.spans.any(span => {
-    span.start < span.end and plan.warps[0].reaches(plan.center_of(span.start, row.y))
+  [lone] = plan.warps else return none
+  is_touching = shape.rows.any(row => row.spans.any(span => {
+    span.start < span.end and lone.reaches(plan.center_of(span.start, row.y))
   }))
+
+  if is_touching { 0 } else { none }
 }
 
 fn most_responsible(strains: [Strain], flaw: Flaw) -> Size? {

@@ -54,12 +54,14 @@ fn run(options: Options) {
   io.write_stdout(summary)
 }
 
-// A name that's joined to "out/." would make "/./", which a Path takes for a marker of its own.
+// Inside a Path, "/./" marks where the names that came from data begin, so that they can't leave
+// the folder before it. Adding a slash to the Path "out/.", as saving does to lock the folder,
+// would spell that marker by accident, and make the Path invalid. If the slash is added to what the
+// user typed, it's read as plain "out/". Other names are left as they are, since messages quote
+// them.
 fn folder_path(folder: cli.File) -> Path {
   typed = folder.setting()
-  if not typed.ends_with("/.") { return folder.path() }
-  closed: system.Setting = "{typed}/"
-  "{closed}"
+  if typed.ends_with("/.") { "{typed}/" } else { folder.path() }
 }
 
 fn report_error(exit_code: u8, message: Str) -> u8 {

@@ -22,14 +22,15 @@ pub fn Shape.add(edit self, y: Int, span: Span) {
 // Returns the parts that are joined side to side. Pixels that meet at a corner aren't joined.
 pub fn Shape.pieces(self) -> List<Shape> {
   spans = @rows.flat_map(row => row.spans.map(span => (row.y, span)))
+
+  // The spans are in order of row and then of column, and none overlap. So the ones right under a
+  // span are together in the list, and are no earlier than those that were under the last span.
   var joined = UnionFind.new(), first_below = 0
   for index, (y, span) in spans {
-    while (spans[first_below].0, spans[first_below].1.end) <= (y - 1, span.start) {
-      first_below += 1
-    }
-
+    while comes_before(spans[first_below], y - 1, span) { first_below += 1 }
     for below in first_below..index {
-      if (spans[below].0, spans[below].1.start) >= (y - 1, span.end) { break }
+      (other_y, other) = spans[below]
+      if other_y == y or other.start >= span.end { break }
       _ = joined.union(below, index)
     }
   }
@@ -40,6 +41,11 @@ pub fn Shape.pieces(self) -> List<Shape> {
   }
 
   pieces.values()
+}
+
+// Returns true if the other span is in a lower row than `y`, or is in it and all left of `span`.
+fn comes_before(other: (Int, Span), y: Int, span: Span) -> Bool {
+  other.0 < y or (other.0 == y and other.1.end <= span.start)
 }
 
 // Returns the diameter in pixels of the widest brush that fits. Only odd diameters are tried,
