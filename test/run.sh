@@ -18,6 +18,12 @@ expect_line 'ring from 120% to 74%'
 expect_line 'openings     2.850 m2'
 test "$(ls hoop/panel-*.svg | wc -l)" -eq 24
 
+# README.md shows that plan, and its report.
+sed 's/^    //' "$(dirname "$0")/../README.md" | tr '\n' '|' > readme
+for shown in "$(dirname "$0")/../examples/hoop.mural" printed; do
+  grep -qF -- "$(tr '\n' '|' < "$shown")" readme || { echo "README.md doesn't show $shown"; exit 1; }
+done
+
 { cat "$(dirname "$0")/../examples/hoop.mural"; echo 'paper 900 1200 overlap 30'; } > plan
 "$PROGRAM" plan papered > printed
 expect_line 'Patterns: 18 of 27 sheets, on 17.604 m2 of paper'
