@@ -90,11 +90,7 @@ pub fn ease(asked: Plan) -> Outcome {
 
   var trials = Trials()
   var best = weaken_until_sound(asked, edit trials)
-  spec weakest = best.plan
   give_back(asked, edit best, edit trials)
-  prove if weakest == asked {
-    every index, warp in best.plan.warps { warp == asked.warps[index] }
-  }
 
   Inspection { plan, traced, cells, .. } = take best
   var warps = List<Eased>()

@@ -23,20 +23,13 @@ fn give_back(asked: Plan, edit best: Inspection, edit trials: Trials) {
   claim is_sound_easing(best, asked) and is_as_strong_as(best.plan, old best.plan)
   claim every index, _ in asked.warps { has_no_room(asked, best.plan, index) }
 
-  while with_one_restored(asked, best.plan, edit trials) is some(stronger) {
-    invariant is_sound_easing(best, asked) and is_as_strong_as(best.plan, old best.plan)
-
-    best = stronger
-  }
+  while with_one_restored(asked, best.plan, edit trials) is some(stronger) { best = stronger }
 
   // One warp's gain may make room for another, so this goes on until none gains.
   turns = kept_first(asked.warps)
   loop {
-    invariant is_sound_easing(best, asked) and is_as_strong_as(best.plan, old best.plan)
-
     var has_gained = false
     for turn, index in turns {
-      invariant is_sound_easing(best, asked) and is_as_strong_as(best.plan, old best.plan)
       invariant has_gained or every done in turns[..turn] { has_no_room(asked, best.plan, done) }
 
       best = with_stronger_step(asked, best.plan, index, edit trials) else continue

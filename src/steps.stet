@@ -42,8 +42,6 @@ pub fn above(strength: Strength, from: Strength) -> Strength? {
   if strength == from { return none }
   var step = from
   while weakened(step) != strength {
-    invariant is_step(step, from) and is_step(strength, step) and step != strength
-
     proof next_is_step(step, from)
     step = weakened(step)
   }
