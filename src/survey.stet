@@ -49,7 +49,7 @@ fn gather(traced: Tracing, paintable: Paintable) -> List<Gathered> {
   for index, runs in traced.rows {
     y = index - traced.margin
     for run in runs {
-      edit gathered = by_cell.get_or_insert(run.cell, Gathered { cell: run.cell })
+      edit gathered = by_cell.get_or_insert_by(run.cell, () => Gathered { cell: run.cell })
       span = Span { start: run.start, end: run.end }
       gathered.shape.add(y, span)
       if run.is_folded { gathered.is_folded = true }
